@@ -1,0 +1,33 @@
+# Notes
+
+## Open questions about the spec
+
+1. **Does a newer complete bulletin supersede what it doesn't mention?** Taken as yes: a bulletin
+   describes the whole mountain, so a run that the newest complete one leaves out becomes unknown,
+   whether it was open or closed.
+2. **Does a complete bulletin go on superseding after it has expired?** Taken as yes, so that old
+   news never comes back. Its runs become unknown.
+3. **Does an expired closure still count as "whatever last closed" a run?** Taken as yes. The run
+   becomes unknown, and only a newer bulletin can open it.
+4. **Should an incomplete bulletin suspend older openings?** Taken as no, since the spec lets only a
+   complete one supersede. So if the very part that closes a run is lost, the run stays open until
+   the older bulletin expires. The reader warns that parts are missing.
+
+## Rules that must always hold
+
+1. A run is shown open only on the word of an unexpired bulletin that arrived whole, and that is
+   newer than every closure of that run that we've received.
+2. One good part is enough to close a run, until it expires or a newer bulletin arrives whole.
+3. A run never opens just because time has passed.
+4. A damaged part changes no run's status, and never stops the other parts from being read.
+5. Neither the order in which parts arrive nor their repeats change what is shown.
+6. No part is longer than 160 characters.
+7. Every run in a bulletin goes out once, whole, in one part.
+
+## Other rules
+
+- Parts don't say when they were sent, so every part in the input counts, whatever time is asked
+  about. The time only decides what has expired.
+- The encoder doesn't look at the clock, so it accepts an expiry time that has passed.
+- The encoder refuses a bulletin that has no runs, since it would wipe out every closure.
+- The encoder refuses a bulletin that lists a run twice, even with the same status.
