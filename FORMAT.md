@@ -6,6 +6,7 @@ more *parts*. A part is one line of at most 160 characters, and can be read alon
 ## A part
 
     PS1 SEQUENCE NUMBER/COUNT EXPIRES TAG ENTRY... CHECKSUM
+    PS1 42 2/3 2027-01-06T16:00:00Z 00c0ffee -north-face +bunny-hill 61605f01
 
 One space separates the fields. Every character is ASCII, and takes one place in an SMS.
 

@@ -1,0 +1,114 @@
+// A part, and the line that it travels as. FORMAT.md specifies both.
+import crc
+import time
+import ./runs { Entry, RunName }
+
+pub const max_line_size = 160
+
+const version = "PS1"
+
+pub type Sequence = Int where it >= 0, "can't be negative"
+pub type Positive = Int where it >= 1
+
+pub type Expiry = Moment where is_writable(it), "has to be a whole second, in the years 0 to 9999"
+
+// What every part says about its bulletin. Parts with equal headers belong together.
+pub data Header { sequence: Sequence, part_count: Positive, expires: Expiry, tag: u32 }
+
+pub data Part { header: Header, number: Positive, entries: List<Entry> }
+  where number <= header.part_count
+
+fn is_writable(moment: Moment) -> Bool {
+  moment.micros() % 1_000_000 == 0 and time.min_millis <= moment.ms() <= time.max_millis
+}
+
+pub fn expiry_text(expires: Expiry) -> Text { time.Timestamp.of(expires).format_fixed(0) }
+
+fn hex_text(value: u32) -> Text { value.hex(8) }
+
+fn checksum(text: Str) -> Text { hex_text(crc.crc32(0, text)) }
+
+// Each entry brings the space that goes before it.
+fn entries_text(entries: [Entry]) -> Text {
+  var text = ""
+  for entry in entries {
+    text.add(match entry.state {
+      :closed => " -"
+      :open => " +"
+    })
+
+    text.add(entry.run)
+  }
+
+  text
+}
+
+pub fn Part.line(self) -> Text {
+  Header { sequence, part_count, expires, tag } = @header
+  head = "{version} {sequence} {@number}/{part_count} {expiry_text(expires)} {hex_text(tag)}"
+  body = head + entries_text(@entries)
+  "{body} {checksum(body)}"
+}
+
+pub table Rejection | message: LogLine {
+  too_long          | "it's longer than 160 characters"
+  bad_checksum      | "its checksum is wrong or missing"
+  unknown_format    | "it isn't in the PS1 format"
+  bad_header        | "its header is malformed"
+  bad_entry         | "an entry is malformed or missing"
+}
+
+// Returns the text that the line's checksum covers, if the checksum is right.
+fn verified_body(line: [u8]) -> Str? {
+  (body, stated) = (try line.utf8()).cut_last(' ')
+  if try stated == checksum(body) { body } else { none }
+}
+
+fn parse_expiry(field: Str) -> Expiry? {
+  expires = try Expiry.of(try time.parse(field))
+  if expiry_text(expires) == field { expires } else { none }
+}
+
+fn parse_tag(field: Str) -> u32? {
+  tag = try u32.of(try field.parse_digits(16))
+  if hex_text(tag) == field { tag } else { none }
+}
+
+fn parse_positive(field: Str) -> Positive? { Positive.of(try field.parse_digits(10)) }
+
+// Returns the header, and the part's number.
+fn parse_header(fields: [Str]) -> (Header, Positive)? {
+  [sequence, position, expires, tag] = fields else return none
+  (number, part_count) = position.cut('/')
+  header = Header {
+    sequence: try Sequence.of(try sequence.parse_digits(10)),
+    part_count: try parse_positive(try part_count),
+    expires: try parse_expiry(expires),
+    tag: try parse_tag(tag),
+  }
+
+  (header, try parse_positive(number))
+}
+
+fn parse_entry(field: Str) -> Entry? {
+  if field.strip_prefix("-") is some(name) {
+    return Entry { state: :closed, run: try RunName.of(name) }
+  }
+
+  Entry { state: :open, run: try RunName.of(try field.strip_prefix("+")) }
+}
+
+pub fn Part.parse(line: [u8]) -> Part {
+  if line.size > max_line_size { fail Rejection.too_long }
+  body = verified_body(line) else fail Rejection.bad_checksum
+  fields = body.split(' ').list()
+  if fields.first() != version { fail Rejection.unknown_format }
+
+  if fields.size < 5 { fail Rejection.bad_header }
+  (header, number) = parse_header(fields[1..5]) else fail Rejection.bad_header
+  if number > header.part_count { fail Rejection.bad_header }
+
+  entries = fields[5..].map(field => parse_entry(field) else fail Rejection.bad_entry)
+  if entries.is_empty() { fail Rejection.bad_entry }
+  Part { header, number, entries }
+}

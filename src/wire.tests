@@ -1,0 +1,91 @@
+// This checksum was worked out with zlib.
+const sample = "PS1 42 2/3 2027-01-06T16:00:00Z 00c0ffee -north-face +bunny-hill 61605f01"
+
+fn sample_part() -> Part {
+  expires = time.parse("2027-01-06T16:00:00Z") else panic("a valid time")
+  Part {
+    header: Header { sequence: 42, part_count: 3, expires, tag: 0xc0ffee },
+    number: 2,
+    entries: [
+      Entry { state: :closed, run: "north-face" },
+      Entry { state: :open, run: "bunny-hill" },
+    ],
+  }
+}
+
+fn with_checksum(body: Str) -> Text { "{body} {checksum(body)}" }
+
+fn is_rejected(line: [u8]) -> Bool {
+  _ = Part.parse(line) catch _ { return true }
+  false
+}
+
+test "a part is written and read as FORMAT.md says" {
+  expect sample_part().line() == sample
+  expect Part.parse(sample) == sample_part()
+}
+
+type Seconds = Int where time.min_millis / 1000 <= it <= time.max_millis / 1000
+
+test "any header reads back" (sequence: Sequence, a: Positive, b: Positive, at: Seconds, tag: u32) {
+  header = Header { sequence, part_count: max(a, b), expires: Moment.from_seconds(at), tag }
+  sent = Part { ..sample_part(), header, number: min(a, b) }
+  expect Part.parse(sent.line()) == sent
+}
+
+test "changing, adding or losing any one byte gets a part rejected" {
+  for at in 0..sample.size {
+    (before, after) = (sample.bytes[..at], sample.bytes[at + 1..])
+    expect is_rejected(concat([before, after]))
+    for value in 0..256 {
+      byte = u8(value)
+      expect is_rejected(concat([before, [byte], sample.bytes[at..]]))
+      expect is_rejected(concat([before, [byte], after])) == (byte != sample[at])
+    }
+  }
+}
+
+test "a part that's cut short at either end is rejected" {
+  for at in 1..sample.size {
+    expect is_rejected(sample.bytes[..at]) and is_rejected(sample.bytes[at..])
+  }
+}
+
+test "160 characters are accepted, and 161 aren't" {
+  body = "PS1 1 1/1 2027-01-06T16:00:00Z 00000000{" +abcdefgh".repeat(11)}"
+  expect with_checksum(body + "ij").size == 160
+  expect Part.parse(with_checksum(body + "ij")).entries.size == 11
+  expect Part.parse(with_checksum(body + "ijk")) fails :too_long
+}
+
+test "another version is rejected, even with a good checksum" {
+  expect Part.parse(
+    with_checksum("PS2 1 1/1 2027-01-06T16:00:00Z 00000000 +a")
+  ) fails :unknown_format
+}
+
+test "a malformed header is rejected, even with a good checksum" {
+  header = each(
+    "-1 1/1 2027-01-06T16:00:00Z 00000000",
+    "9223372036854775808 1/1 2027-01-06T16:00:00Z 00000000",
+    "1 0/1 2027-01-06T16:00:00Z 00000000",
+    "1 2/1 2027-01-06T16:00:00Z 00000000",
+    "1 0/0 2027-01-06T16:00:00Z 00000000",
+    "1 1 2027-01-06T16:00:00Z 00000000",
+    "1 1/1 2027-02-30T16:00:00Z 00000000",
+    "1 1/1 2027-01-06T16:00:00.5Z 00000000",
+    "1 1/1 2027-01-06T16:00:00+01:00 00000000",
+    "1 1/1 2027-01-06T16:00:00Z 00C0FFEE",
+    "1 1/1 2027-01-06T16:00:00Z 100000000",
+    "1 1/1 2027-01-06T16:00:00Z",
+    "1",
+  )
+  expect Part.parse(with_checksum("PS1 {header} +a")) fails :bad_header
+}
+
+test "one malformed entry rejects the whole part, and so does having none" {
+  entries = each("", " -a ?b", " -a b", " -a +", " -a +B", " -a  +b", " +{"a".repeat(41)}")
+  expect Part.parse(
+    with_checksum("PS1 1 1/1 2027-01-06T16:00:00Z 00000000{entries}")
+  ) fails :bad_entry
+}
