@@ -43,6 +43,18 @@ fn entries_text(entries: [Entry]) -> Text {
   text
 }
 
+// Returns the tag for a bulletin with these entries.
+pub fn tag_of(entries: [Entry]) -> u32 { crc.crc32(0, entries_text(entries)) }
+
+// How many characters an entry takes in a line, with its space and its sign.
+pub fn entry_size(entry: Entry) -> Int { entry.run.size + 2 }
+
+// Returns how many characters any part has for entries, in a bulletin of at most `max_parts`.
+pub fn room_for_entries(sequence: Sequence, max_parts: Positive) -> Int {
+  fixed_fields = "{version}  / 2027-01-06T16:00:00Z 00000000 00000000"
+  max_line_size - fixed_fields.size - "{sequence}".size - 2 * "{max_parts}".size
+}
+
 pub fn Part.line(self) -> Text {
   Header { sequence, part_count, expires, tag } = @header
   head = "{version} {sequence} {@number}/{part_count} {expiry_text(expires)} {hex_text(tag)}"
