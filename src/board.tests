@@ -1,0 +1,114 @@
+import random
+import ./runs { Entry }
+import ./wire { Positive }
+
+fn hour(count: Int) -> Moment { Moment.from_seconds(count * 3600) }
+
+// Makes a part from entries written as on the wire, such as "-a +b".
+fn piece(
+  sequence: Sequence,
+  number: Positive,
+  of: Positive,
+  until: Int,
+  says: Str,
+  tag: u32 = 0,
+) -> Part {
+  entries = says.words().map(word => {
+    Entry { state: if word.starts_with("+") { :open } else { :closed }, run: word[1..] }
+  })
+
+  Part { header: Header { sequence, part_count: of, expires: hour(until), tag }, number, entries }
+}
+
+fn whole(sequence: Sequence, until: Int, says: Str) -> Part { piece(sequence, 1, 1, until, says) }
+fn half(sequence: Sequence, until: Int, says: Str) -> Part { piece(sequence, 1, 2, until, says) }
+
+fn shown(parts: [Part], at: Int) -> Text {
+  rows(parts, hour(at))
+    .map(row => {
+      word = match row.status {
+        :open => "open"
+        :closed => "closed"
+        :unknown(doubt) => doubt.name
+      }
+
+      "{row.run} {word} {row.bulletin.sequence}"
+    })
+    .join(", ")
+}
+
+test "one part can close a run, but opening takes them all" {
+  first = half(1, until: 16, says: "-b +a")
+  expect shown([first], at: 9) == "a incomplete 1, b closed 1"
+  expect shown([piece(1, 2, of: 2, until: 16, says: "+c"), first], at: 9)
+    == "a open 1, b closed 1, c open 1"
+}
+
+test "a bulletin is expired from the instant that it names" {
+  parts = [whole(1, until: 16, says: "+a -b")]
+  expect rows(parts, hour(16) - 1us).map(row => row.status) == [Status.open, :closed]
+  expect shown(parts, at: 16) == "a expired 1, b expired 1"
+}
+
+test "an incomplete bulletin closes runs, and leaves the others as they were" {
+  parts = [whole(1, until: 16, says: "+a -b +c"), half(2, until: 16, says: "-a +b")]
+  expect shown(parts, at: 9) == "a closed 2, b closed 1, c open 1"
+}
+
+test "a newer complete bulletin replaces all of an older one, even one that arrives late" {
+  parts = [whole(2, until: 16, says: "+a"), whole(1, until: 16, says: "-a -b +c")]
+  expect shown(parts, at: 9) == "a open 2, b superseded 1, c superseded 1"
+}
+
+test "an older bulletin doesn't come back when the newer one expires" {
+  parts = [whole(1, until: 16, says: "+a -b"), whole(2, until: 12, says: "-a +b")]
+  expect shown(parts, at: 13) == "a expired 2, b expired 2"
+}
+
+test "a run doesn't reopen when its closure expires" {
+  parts = [whole(1, until: 16, says: "+a"), half(2, until: 12, says: "-a")]
+  expect shown(parts, at: 11) == "a closed 2"
+  expect shown(parts, at: 13) == "a expired 2"
+  expect shown(parts + [whole(3, until: 16, says: "+a")], at: 13) == "a open 3"
+}
+
+test "a closure beats an opening with the same sequence number" {
+  parts = [whole(1, until: 16, says: "+a"), half(1, until: 12, says: "-a")]
+  expect shown(parts, at: 11) == "a closed 1"
+  expect shown(parts, at: 13) == "a expired 1"
+  expect shown([whole(1, until: 16, says: "+a -a")], at: 9) == "a closed 1"
+}
+
+test "conflicting versions of a part close runs, and open none" {
+  parts = [whole(1, until: 16, says: "+a -b"), whole(1, until: 16, says: "+a -c")]
+  expect shown(parts, at: 9) == "a incomplete 1, b closed 1, c closed 1"
+}
+
+// These are small, so that generated parts often share a bulletin or a run.
+type Small = Int where 1 <= it <= 3
+type Run = a | b
+data Sketch { sequence: Small, position: Position, until: Small, entries: List<(State, Run)> }
+
+table Position | number: Positive | count: Positive {
+  only         | 1                | 1
+  first        | 1                | 2
+  second       | 2                | 2
+}
+
+fn Sketch.build(self) -> Part {
+  says = @entries.map(((state, run)) => "{if state == :open { "+" } else { "-" }}{run.name}")
+  piece(@sequence, @position.number, @position.count, @until, says.join(" "))
+}
+
+test "order and repeats don't change the board" (sketches: List<Sketch>, at: Small, seed: u64) {
+  parts = sketches.map(sketch => sketch.build())
+  var jumbled = parts + parts.first_items(parts.size / 2), rng = random.new(seed)
+  rng.shuffle(edit jumbled)
+
+  // Bulletins can tie, so this compares only what a row shows of its own.
+  expect rows(jumbled, hour(at)).map(visible) == rows(parts, hour(at)).map(visible)
+}
+
+fn visible(row: Row) -> (Text, Status, Int, Moment) {
+  (row.run, row.status, row.bulletin.sequence, row.bulletin.expires)
+}
