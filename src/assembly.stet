@@ -1,6 +1,6 @@
 // Gathers the parts of each bulletin, to tell which bulletins have arrived whole.
 import ./runs { Entry }
-import ./wire { Header, Part, Positive }
+import ./wire { Header, Part, Positive, Sequence }
 
 // What has arrived of one bulletin.
 pub type Assembly {
@@ -27,7 +27,7 @@ fn Assembly.of(part_count: Positive, parts: [Part]) -> Assembly {
   Assembly { part_count, entries_by_number, has_conflict }
 }
 
-pub fn Assembly.is_complete(self) -> Bool {
+fn Assembly.is_complete(self) -> Bool {
   // This stops at the first gap, so a huge count costs nothing.
   for number in 1..=@part_count {
     if not @entries_by_number.has(number) { return false }
@@ -47,11 +47,35 @@ pub fn Assembly.gaps(self) -> List<Gap> {
   gaps
 }
 
-pub fn assemble(parts: [Part]) -> Map<Header, Assembly> {
-  var bulletins = Map<Header, Assembly>()
+// What has arrived of every bulletin.
+pub type Arrivals {
+  complete: Set<Header>,
+  incomplete: Map<Header, Assembly>,
+  newest_complete: Sequence?,
+}
+
+pub fn Arrivals.of(parts: [Part]) -> Arrivals {
+  var complete = Set<Header>(), incomplete = Map<Header, Assembly>()
   for header, group in parts.group_by(received => received.header) {
-    bulletins[header] = Assembly.of(header.part_count, group)
+    arrived = Assembly.of(header.part_count, group)
+    if arrived.is_complete() { complete.add(header) } else { incomplete[header] = arrived }
   }
 
-  bulletins
+  newest_complete = complete.keys().map(header => header.sequence).max()
+  Arrivals { complete, incomplete, newest_complete }
+}
+
+pub fn Arrivals.is_complete(self, bulletin: Header) -> Bool { @complete.has(bulletin) }
+
+pub fn Arrivals.is_superseded(self, bulletin: Header) -> Bool {
+  @newest_complete is some(newest) and newest > bulletin.sequence
+}
+
+// Returns the incomplete bulletins that still matter, oldest first. One that has expired is among
+// them, since a closure in its missing parts would hold back an older opening.
+pub fn Arrivals.awaited(self) -> List<(Header, Assembly)> {
+  @incomplete
+    .filter((header, _) => not @is_superseded(header))
+    .into_list()
+    .sorted_by(((header, _)) => header)
 }

@@ -5,12 +5,12 @@ fn numbered(of: Header, numbers: [Positive]) -> List<Part> {
 }
 
 test "a bulletin is complete once each part has arrived, in any order" {
-  expect assemble(numbered(header, [2, 1, 2]))[header].is_complete()
+  expect Arrivals.of(numbered(header, [2, 1, 2])).is_complete(header)
 }
 
 test "a repeat doesn't stand in for a missing part" {
   number: Positive = each(1, 2)
-  expect not assemble(numbered(header, [number, number]))[header].is_complete()
+  expect not Arrivals.of(numbered(header, [number, number])).is_complete(header)
 }
 
 test "parts of different bulletins don't complete each other" {
@@ -20,23 +20,30 @@ test "parts of different bulletins don't complete each other" {
     Header { ..header, expires: Moment.from_seconds(1) },
     Header { ..header, tag: 1 },
   )
-  bulletins = assemble(numbered(header, [1]) + numbered(other, [2]))
-  expect bulletins.size == 2 and not bulletins.any((_, bulletin) => bulletin.is_complete())
+  arrivals = Arrivals.of(numbered(header, [1]) + numbered(other, [2]))
+  expect arrivals.incomplete.size == 2 and arrivals.complete.is_empty()
 }
 
 test "two versions of a part keep the bulletin from being complete" {
   rival = Part { header, number: 2, entries: [Entry { state: :open, run: "b" }] }
-  bulletins = assemble(numbered(header, [1, 2]) + [rival] + numbered(header, [2]))
-  expect bulletins[header].has_conflict and not bulletins[header].is_complete()
+  arrivals = Arrivals.of(numbered(header, [1, 2]) + [rival] + numbered(header, [2]))
+  expect arrivals.incomplete[header].has_conflict and not arrivals.is_complete(header)
 }
 
 test "gaps list the missing parts, even of the largest count" {
   most = Int.max_value()
   huge = Header { ..header, part_count: most }
-  expect assemble(numbered(header, [1, 2]))[header].gaps() == []
-  expect assemble(numbered(header, [1]))[header].gaps() == [Gap { first: 2, last: 2 }]
+  expect Assembly.of(2, numbered(header, [1, 2])).gaps() == []
+  expect Assembly.of(2, numbered(header, [1])).gaps() == [Gap { first: 2, last: 2 }]
 
-  bulletins = assemble(numbered(huge, [most, 3, 2]))
-  expect not bulletins[huge].is_complete()
-  expect bulletins[huge].gaps() == [Gap { first: 1, last: 1 }, Gap { first: 4, last: most - 1 }]
+  arrivals = Arrivals.of(numbered(huge, [most, 3, 2]))
+  expect not arrivals.is_complete(huge)
+  expect arrivals.incomplete[huge].gaps()
+    == [Gap { first: 1, last: 1 }, Gap { first: 4, last: most - 1 }]
+}
+
+test "an incomplete bulletin is awaited until a newer one is complete" {
+  parts = [9, 6, 8].flat_map(sequence => numbered(Header { ..header, sequence }, [1]))
+  awaited = Arrivals.of(parts + numbered(header, [1, 2])).awaited()
+  expect awaited.map(((bulletin, _)) => bulletin.sequence) == [8, 9]
 }

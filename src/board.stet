@@ -1,7 +1,7 @@
 // Decides each run's status from the valid parts that have arrived.
-import ./assembly
+import ./assembly { Arrivals }
 import ./runs { RunName, State }
-import ./wire { Header, Part, Sequence }
+import ./wire { Header, Part }
 
 pub type Status = open | closed | unknown(Doubt)
 
@@ -14,28 +14,10 @@ pub data Row { run: RunName, status: Status, bulletin: Header }
 // What one bulletin says about a run.
 data Mention { run: RunName, state: State, bulletin: Header }
 
-// Which bulletins count at one moment.
-type Standing { now: Moment, complete: Set<Header>, newest_complete: Sequence? }
+fn is_expired(bulletin: Header, now: Moment) -> Bool { now >= bulletin.expires }
 
-fn Standing.of(parts: [Part], now: Moment) -> Standing {
-  var complete = Set<Header>(), newest_complete: Sequence? = none
-  for header, arrived in assembly.assemble(parts) {
-    if not arrived.is_complete() { continue }
-    complete.add(header)
-    newest_complete = max(header.sequence, newest_complete else header.sequence)
-  }
-
-  Standing { now, complete, newest_complete }
-}
-
-fn Standing.is_expired(self, bulletin: Header) -> Bool { @now >= bulletin.expires }
-
-fn Standing.is_superseded(self, bulletin: Header) -> Bool {
-  @newest_complete is some(newest) and newest > bulletin.sequence
-}
-
-fn Standing.is_current(self, bulletin: Header) -> Bool {
-  not @is_expired(bulletin) and not @is_superseded(bulletin)
+fn is_current(bulletin: Header, arrivals: Arrivals, now: Moment) -> Bool {
+  not is_expired(bulletin, now) and not arrivals.is_superseded(bulletin)
 }
 
 // Orders mentions from oldest to newest. Under one sequence number, a closure has the last word.
@@ -44,32 +26,32 @@ fn recency(mention: Mention) -> (Int, Bool, Moment) {
 }
 
 // `mentions` is all that has been said about one run.
-fn decide(mentions: [Mention], standing: Standing) -> Row {
+fn decide(mentions: [Mention], arrivals: Arrivals, now: Moment) -> Row {
   require not mentions.is_empty()
 
   closures = mentions.filter(mention => mention.state == :closed)
-  current_closures = closures.filter(closure => standing.is_current(closure.bulletin))
+  current_closures = closures.filter(closure => is_current(closure.bulletin, arrivals, now))
   if current_closures.max_by(recency) is some(closure) { return closure.row(:closed) }
 
   // A closure that has expired or been superseded still holds back any opening that isn't newer.
   last_closure = closures.max_by(recency)
   openings = mentions.filter(mention => {
     mention.state == :open
-      and standing.is_current(mention.bulletin)
-      and standing.complete.has(mention.bulletin)
+      and is_current(mention.bulletin, arrivals, now)
+      and arrivals.is_complete(mention.bulletin)
       and (last_closure is not some(last) or mention.bulletin.sequence > last.bulletin.sequence)
   })
 
   if openings.max_by(recency) is some(opening) { return opening.row(:open) }
 
   latest = mentions.max_by(recency) else never
-  latest.row(:unknown(standing.doubt(latest.bulletin)))
+  latest.row(:unknown(doubt(latest.bulletin, arrivals, now)))
 }
 
-fn Standing.doubt(self, bulletin: Header) -> Doubt {
-  if @is_superseded(bulletin) {
+fn doubt(bulletin: Header, arrivals: Arrivals, now: Moment) -> Doubt {
+  if arrivals.is_superseded(bulletin) {
     :superseded
-  } else if @is_expired(bulletin) {
+  } else if is_expired(bulletin, now) {
     :expired
   } else {
     :incomplete
@@ -91,10 +73,10 @@ fn all_mentions(parts: [Part]) -> List<Mention> {
 
 // Returns a row for each run that a part names, in order of name.
 pub fn rows(parts: [Part], now: Moment) -> List<Row> {
-  standing = Standing.of(parts, now)
+  arrivals = Arrivals.of(parts)
   var decided = List<Row>()
   for _, mentions in all_mentions(parts).group_by(mention => mention.run) {
-    decided.push(decide(mentions, standing))
+    decided.push(decide(mentions, arrivals, now))
   }
 
   decided.sorted_by(row => row.run[..])

@@ -1,6 +1,6 @@
 import random
 import ./runs { Entry }
-import ./wire { Positive }
+import ./wire { Positive, Sequence }
 
 fn hour(count: Int) -> Moment { Moment.from_seconds(count * 3600) }
 

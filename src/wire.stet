@@ -15,6 +15,8 @@ pub type Expiry = Moment where is_writable(it), "has to be a whole second, in th
 // What every part says about its bulletin. Parts with equal headers belong together.
 pub data Header { sequence: Sequence, part_count: Positive, expires: Expiry, tag: u32 }
 
+pub Header is Ordered
+
 pub data Part { header: Header, number: Positive, entries: List<Entry> }
   where number <= header.part_count
 
