@@ -1,21 +1,32 @@
 import cli
 import io
+import system
+import ./assembly { Arrivals }
+import ./board
 import ./encoder
 import ./listing
-import ./wire
+import ./report
+import ./wire { Part }
 
 // Sends ski run bulletins over a link that carries 160 characters at a time.
 type Command =
   // turn "open NAME" and "closed NAME" lines into parts
   | encode(file: cli.FileOrDash?, EncodeOptions)
+  // print each run's status from the parts that were received
+  | status(file: cli.FileOrDash?, StatusOptions)
 
 data EncodeOptions {
   sequence: wire.Sequence,  // the bulletin's number, higher than any sent before
   expires: wire.Expiry,     // when it expires, such as 2027-01-06T16:00:00Z
 }
 
+data StatusOptions {
+  at: Moment,  // the time to report on, such as 2027-01-06T09:30:00Z
+}
+
 Command is cli.Cli
 EncodeOptions is cli.Cli { sequence as "--sequence N", expires as "--expires TIME" }
+StatusOptions is cli.Cli { at as "--at TIME" }
 
 const exit_bad_input: u8 = 1
 const exit_unreadable: u8 = 2
@@ -43,10 +54,45 @@ fn encode(input: Path?, options: EncodeOptions) -> u8 {
   print(parts.map(each_part => "{each_part.line()}\n").join(""))
 }
 
+// The valid parts in the input, each once.
+data Received { parts: List<Part>, has_rejects: Bool }
+
+fn receive(input: Path?) -> Received {
+  var parts = Set<Part>(), has_rejects = false, line_number = 0
+
+  // Lines have no limit here, since an overlong one mustn't hide the closures that follow it.
+  io.reader_or_stdin(input).each_line(line => {
+    line_number += 1
+    if line.trim().is_empty() { return }
+    parts.put(Part.parse(line.trim()) catch rejection {
+      Log.line("piste: line {line_number} is rejected: {rejection.message}")
+      has_rejects = true
+      return
+    })
+  })
+
+  Received { parts: parts.into_list(), has_rejects }
+}
+
+fn show_status(input: Path?, options: StatusOptions) -> u8 {
+  received = receive(input)
+  if received.parts.is_empty() {
+    Log.line("piste: no valid parts, so no run's status is known")
+  }
+
+  for (bulletin, arrived) in Arrivals.of(received.parts).awaited() {
+    Log.line("piste: {system.unquoted_line(report.incomplete_warning(bulletin, arrived))}")
+  }
+
+  exit_code = print(report.board_text(board.rows(received.parts, options.at)))
+  if exit_code == 0 and received.has_rejects { exit_bad_input } else { exit_code }
+}
+
 fn main() -> u8 {
   command = cli.read<Command>("piste") catch e { return cli.report(e) }
   match command {
     :encode(file, options) => encode(file?.path(), options)
+    :status(file, options) => show_status(file?.path(), options)
   } catch e {
     io.report(exit_unreadable, "piste: {e}")
   }

@@ -23,7 +23,7 @@ fn with_tool(scene: fn()) {
   scenarios.run(main, autostart: false, files: [("runs.txt", morning_runs)], scene)
 }
 
-fn refusal(exit_code: u8, message: Str) -> CommandResult {
+fn message_only(exit_code: u8, message: Str) -> CommandResult {
   CommandResult { exit_code, stderr: "piste: {message}\n" }
 }
 
@@ -41,15 +41,15 @@ test "encode reads a file or standard input, and prints a part on each line" wit
 test "encode prints no parts for a bulletin with a mistake" with scenarios {
   with_tool(() => {
     expect run_command(encode_morning, input: "open a\nshut b\n")
-      == refusal(1, "line 2: expected open or closed, and then a run's name")
-    expect run_command(encode_morning, input: concat(["open a", [u8(0xff)]])) == refusal(
+      == message_only(1, "line 2: expected open or closed, and then a run's name")
+    expect run_command(encode_morning, input: concat(["open a", [u8(0xff)]])) == message_only(
       1,
       "line 1: a run's name needs 1 to 40 characters: A to Z, digits, spaces and hyphens",
     )
     expect run_command(encode_morning, input: "open a\nclosed A\n")
-      == refusal(1, "line 2: this run is already listed")
-    expect run_command(encode_morning, input: "\n") == refusal(1, "the bulletin lists no runs")
-    expect run_command("{encode_morning} x") == refusal(2, "\"x\": no such file or folder")
+      == message_only(1, "line 2: this run is already listed")
+    expect run_command(encode_morning, input: "\n") == message_only(1, "the bulletin lists no runs")
+    expect run_command("{encode_morning} x") == message_only(2, "\"x\": no such file or folder")
   })
 }
 
@@ -65,6 +65,106 @@ test "encode refuses options that a part can't carry" with scenarios {
     )
     outcome = run_command("encode {options} runs.txt")
     expect outcome.exit_code == 2 and outcome.stdout == ""
+  })
+}
+
+const morning_board = """
+  bunny-hill           open    bulletin 42 expires 2027-01-06T16:00:00Z
+  devils-elbow         closed  bulletin 42 expires 2027-01-06T16:00:00Z
+  home-run             open    bulletin 42 expires 2027-01-06T16:00:00Z
+  lower-meadow         open    bulletin 42 expires 2027-01-06T16:00:00Z
+  north-face           closed  bulletin 42 expires 2027-01-06T16:00:00Z
+  powder-keg           open    bulletin 42 expires 2027-01-06T16:00:00Z
+  ridge                open    bulletin 42 expires 2027-01-06T16:00:00Z
+  sunrise-bowl         open    bulletin 42 expires 2027-01-06T16:00:00Z
+  timberline-traverse  open    bulletin 42 expires 2027-01-06T16:00:00Z
+
+  """
+
+fn status_at(hour: Str, input: [u8]) -> CommandResult {
+  run_command("status --at 2027-01-06T{hour}:00Z", input)
+}
+
+fn encoded(sequence: Int, until: Str, runs: Str) -> Text {
+  run_command("encode --sequence {sequence} --expires 2027-01-06T{until}:00Z", input: runs).stdout
+}
+
+test "status reads parts that are shuffled, repeated and padded" with scenarios {
+  with_tool(() => {
+    input = "{morning_2}\n  {morning_1.trim()} \r\n{morning_2.trim()}"
+    expect status_at("09:00", input) == CommandResult { stdout: morning_board }
+
+    scenarios.write_file("inbox.txt", input)
+    expect run_command("status --at 2027-01-06T16:59:59+01:00 inbox.txt").stdout == morning_board
+  })
+}
+
+test "a damaged part is reported, and the bulletin then only closes runs" with scenarios {
+  with_tool(() => {
+    outcome = status_at("09:00", morning_2.replace("keg", "kog") + morning_1)
+    expect outcome.exit_code == 1
+    expect outcome.stderr.lines() == [
+      "piste: line 1 is rejected: its checksum is wrong or missing",
+      "piste: bulletin 42 is incomplete: missing 2 of 2",
+    ]
+    expect outcome.stdout.lines() == [
+      "bunny-hill           unknown  bulletin 42 is incomplete",
+      "devils-elbow         closed   bulletin 42 expires 2027-01-06T16:00:00Z",
+      "home-run             unknown  bulletin 42 is incomplete",
+      "lower-meadow         unknown  bulletin 42 is incomplete",
+      "north-face           closed   bulletin 42 expires 2027-01-06T16:00:00Z",
+      "ridge                unknown  bulletin 42 is incomplete",
+      "sunrise-bowl         unknown  bulletin 42 is incomplete",
+      "timberline-traverse  unknown  bulletin 42 is incomplete",
+    ]
+  })
+}
+
+test "no noise changes the board" (before: List<u8>, between: List<u8>) with scenarios {
+  with_tool(() => {
+    input = concat([before, "\n", morning_1, "x".repeat(161), between, "\n", morning_2])
+    outcome = status_at("09:00", input)
+    expect outcome.exit_code == 1 and outcome.stdout == morning_board
+  })
+}
+
+test "status says why a run is unknown" with scenarios {
+  with_tool(() => {
+    input = encoded(1, "16:00", "open a\nopen b") + encoded(2, "12:00", "open b")
+    expect status_at("12:00", input).stdout.lines() == [
+      "a  unknown  bulletin 1 is superseded",
+      "b  unknown  bulletin 2 expired 2027-01-06T12:00:00Z",
+    ]
+  })
+}
+
+test "two bulletins sent under one number don't complete each other" with scenarios {
+  with_tool(() => {
+    rival = encoded(42, "16:00", morning_runs.replace("Ridge", "Gully")).lines()[1].trim()
+    outcome = status_at("09:00", morning_1 + rival)
+    expect outcome.exit_code == 0 and outcome.stdout.count(" unknown ") == 7
+  })
+}
+
+test "status says which parts to ask for again" with scenarios {
+  with_tool(() => {
+    sent = encoded(7, "16:00", List.filled_by(12, n => "open {"x".repeat(38)}{n}").join("\n"))
+    expect status_at("09:00", "{sent.lines()[1]}\n{sent.lines()[5]}").stderr
+      == "piste: bulletin 7 is incomplete: missing 1, 3-5 of 6\n"
+
+    first = Part.parse(morning_1.trim())
+    rival = Part { ..first, entries: first.entries[1..] }
+    expect status_at("09:00", morning_1 + morning_2 + rival.line()).stderr
+      == "piste: bulletin 42 is incomplete: two versions of one part differ\n"
+  })
+}
+
+test "status with no parts, no file or no time" with scenarios {
+  with_tool(() => {
+    expect status_at("09:00", "") == message_only(0, "no valid parts, so no run's status is known")
+    expect run_command("status --at 2027-01-06T09:00:00Z x")
+      == message_only(2, "\"x\": no such file or folder")
+    expect run_command("status", input: morning_1) == message_only(2, "--at is needed (see --help)")
   })
 }
 

@@ -1,0 +1,33 @@
+// Words the board, and the warnings that go with it.
+import unicode
+import ./assembly { Assembly, Gap }
+import ./board { Row }
+import ./wire { Header }
+
+fn cells(row: Row) -> List<Text> {
+  bulletin = "bulletin {row.bulletin.sequence}"
+  expires = wire.expiry_text(row.bulletin.expires)
+  match row.status {
+    :open => [row.run, "open", "{bulletin} expires {expires}"]
+    :closed => [row.run, "closed", "{bulletin} expires {expires}"]
+    :unknown(:expired) => [row.run, "unknown", "{bulletin} expired {expires}"]
+    :unknown(:superseded) => [row.run, "unknown", "{bulletin} is superseded"]
+    :unknown(:incomplete) => [row.run, "unknown", "{bulletin} is incomplete"]
+  }
+}
+
+pub fn board_text(rows: [Row]) -> Text { unicode.format_table(rows.map(cells), []) }
+
+fn gap_text(gap: Gap) -> Text {
+  if gap.first == gap.last { "{gap.first}" } else { "{gap.first}-{gap.last}" }
+}
+
+pub fn incomplete_warning(bulletin: Header, arrived: Assembly) -> Text {
+  reason = if arrived.has_conflict {
+    "two versions of one part differ"
+  } else {
+    "missing {arrived.gaps().map(gap_text).join(", ")} of {bulletin.part_count}"
+  }
+
+  "bulletin {bulletin.sequence} is incomplete: {reason}"
+}
