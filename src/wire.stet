@@ -26,14 +26,22 @@ fn is_writable(moment: Moment) -> Bool {
 
 pub fn expiry_text(expires: Expiry) -> Text { time.Timestamp.of(expires).format_fixed(0) }
 
-fn hex_text(value: u32) -> Text { value.hex(8) }
+fn hex_text(value: u32) -> Text {
+  claim result.size == 8
+
+  value.hex(8)
+}
 
 fn checksum(text: Str) -> Text { hex_text(crc.crc32(0, text)) }
 
 // Each entry brings the space that goes before it.
 fn entries_text(entries: [Entry]) -> Text {
+  claim result.size == total_size(entries)
+
   var text = ""
-  for entry in entries {
+  for at, entry in entries {
+    invariant text.size == total_size(entries[..at])
+
     text.add(match entry.state {
       :closed => " -"
       :open => " +"
@@ -51,13 +59,44 @@ pub fn tag_of(entries: [Entry]) -> u32 { crc.crc32(0, entries_text(entries)) }
 // How many characters an entry takes in a line, with its space and its sign.
 pub fn entry_size(entry: Entry) -> Int { entry.run.size + 2 }
 
+pub spec fn total_size(entries: [Entry]) -> Int { entries.sum(entry => entry.run.size + 2) }
+
+// The characters that every line spends on its version, expiry, tag, checksum and separators.
+const fixed_size = "PS1  / 2027-01-06T16:00:00Z 00000000 00000000".size
+
+// How long a line is without its entries.
+pub spec fn frame_size(sequence: Sequence, number: Positive, part_count: Positive) -> Int {
+  fixed_size + decimal(sequence).size + decimal(number).size + decimal(part_count).size
+}
+
+proof fn digits_grow(small: Int, large: Int) {
+  require 0 <= small <= large
+  claim decimal(small).size <= decimal(large).size
+
+  if small >= 10 { digits_grow(small / 10, large / 10) }
+}
+
 // Returns how many characters any part has for entries, in a bulletin of at most `max_parts`.
 pub fn room_for_entries(sequence: Sequence, max_parts: Positive) -> Int {
-  fixed_fields = "{version}  / 2027-01-06T16:00:00Z 00000000 00000000"
-  max_line_size - fixed_fields.size - "{sequence}".size - 2 * "{max_parts}".size
+  // There's always room for the longest entry.
+  claim result >= runs.max_name_size + 2
+  claim every number in 1..=max_parts {
+    every part_count in 1..=max_parts {
+      frame_size(sequence, number, part_count) + result <= max_line_size
+    }
+  }
+
+  prove every number in 1..=max_parts { decimal(number).size <= decimal(max_parts).size } by {
+    digits_grow(number, max_parts)
+  }
+
+  max_line_size - fixed_size - "{sequence}".size - 2 * "{max_parts}".size
 }
 
 pub fn Part.line(self) -> Text {
+  claim result.size
+    == frame_size(@header.sequence, @number, @header.part_count) + total_size(@entries)
+
   Header { sequence, part_count, expires, tag } = @header
   head = "{version} {sequence} {@number}/{part_count} {expiry_text(expires)} {hex_text(tag)}"
   body = head + entries_text(@entries)
