@@ -2,6 +2,44 @@
 import ./runs { Entry }
 import ./wire { Header, Part, Positive, Sequence }
 
+// FORMAT.md's definitions, in terms of nothing but the parts. The code is proved to match them.
+spec fn has_part(parts: [Part], bulletin: Header, number: Int) -> Bool {
+  any received in parts { received.header == bulletin and received.number == number }
+}
+
+spec fn parts_agree(parts: [Part], bulletin: Header) -> Bool {
+  every a in parts {
+    every b in parts {
+      if a.header == bulletin and b.header == bulletin and a.number == b.number {
+        a.entries == b.entries
+      }
+    }
+  }
+}
+
+pub spec fn arrived_whole(parts: [Part], bulletin: Header) -> Bool {
+  parts_agree(parts, bulletin)
+    and every number in 1..=bulletin.part_count { has_part(parts, bulletin, number) }
+}
+
+pub spec fn newer_arrived_whole(parts: [Part], bulletin: Header) -> Bool {
+  any newer in parts {
+    newer.header.sequence > bulletin.sequence and arrived_whole(parts, newer.header)
+  }
+}
+
+proof fn judged_by_own_parts(parts: [Part], bulletin: Header, own: [Part]) {
+  require every received in own { received.header == bulletin and parts.has(received) }
+  require every received in parts { received.header != bulletin or own.has(received) }
+  claim every number: Int {
+    has_part(parts, bulletin, number) == any received in own { received.number == number }
+  }
+
+  claim parts_agree(parts, bulletin) == not any a in own {
+    any b in own { a.number == b.number and a.entries != b.entries }
+  }
+}
+
 // What has arrived of one bulletin.
 pub type Assembly {
   part_count: Positive,
@@ -15,8 +53,27 @@ pub type Assembly {
 pub data Gap { first: Int, last: Int }
 
 fn Assembly.of(part_count: Positive, parts: [Part]) -> Assembly {
+  claim result.part_count == part_count
+  claim every number: Int {
+    result.entries_by_number.has(number) == any received in parts { received.number == number }
+  }
+
+  claim result.has_conflict == any a in parts {
+    any b in parts { a.number == b.number and a.entries != b.entries }
+  }
+
   var entries_by_number = Map<Int, List<Entry>>(), has_conflict = false
-  for received in parts {
+  for at, received in parts {
+    invariant every number: Int {
+      entries_by_number.has(number) == any a in parts[..at] { a.number == number }
+    }
+
+    invariant every number, entries in entries_by_number {
+      any a in parts[..at] { a.number == number and a.entries == entries }
+    }
+
+    invariant has_conflict == any a in parts[..at] { entries_by_number.get(a.number) != a.entries }
+
     if entries_by_number.get(received.number) is some(earlier) {
       if earlier != received.entries { has_conflict = true }
     } else {
@@ -28,6 +85,9 @@ fn Assembly.of(part_count: Positive, parts: [Part]) -> Assembly {
 }
 
 fn Assembly.is_complete(self) -> Bool {
+  claim result
+    == (not @has_conflict and every number in 1..=@part_count { @entries_by_number.has(number) })
+
   // This stops at the first gap, so a huge count costs nothing.
   for number in 1..=@part_count {
     if not @entries_by_number.has(number) { return false }
@@ -55,13 +115,43 @@ pub type Arrivals {
 }
 
 pub fn Arrivals.of(parts: [Part]) -> Arrivals {
+  claim every bulletin: Header {
+    result.is_complete(bulletin) == arrived_whole(parts, bulletin)
+  }
+
+  claim every bulletin: Header {
+    result.is_superseded(bulletin) == newer_arrived_whole(parts, bulletin)
+  }
+
   var complete = Set<Header>(), incomplete = Map<Header, Assembly>()
-  for header, group in parts.group_by(received => received.header) {
+  groups = parts.group_by(received => received.header)
+  prove every bulletin: Header {
+    if arrived_whole(parts, bulletin) { has_part(parts, bulletin, 1) and groups.has(bulletin) }
+  }
+
+  for header, group in groups {
+    invariant every bulletin: Header {
+      complete.has(bulletin) == (not _rest.has(bulletin) and arrived_whole(parts, bulletin))
+    }
+
     arrived = Assembly.of(header.part_count, group)
+    prove every received in group { received.header == header and parts.has(received) }
+    prove every received in parts { received.header != header or group.has(received) }
+    proof judged_by_own_parts(parts, header, group)
+    prove arrived.is_complete() == arrived_whole(parts, header)
     if arrived.is_complete() { complete.add(header) } else { incomplete[header] = arrived }
   }
 
   newest_complete = complete.keys().map(header => header.sequence).max()
+  prove every bulletin in complete { has_part(parts, bulletin, 1) }
+  prove every bulletin in complete {
+    newest_complete is some(newest) and newest >= bulletin.sequence
+  }
+
+  prove if newest_complete is some(newest) {
+    any bulletin in complete { bulletin.sequence == newest }
+  }
+
   Arrivals { complete, incomplete, newest_complete }
 }
 
