@@ -1,32 +1,7 @@
 // Gathers the parts of each bulletin, to tell which bulletins have arrived whole.
+import ./rules { arrived_whole, has_part, newer_arrived_whole, parts_agree }
 import ./runs { Entry }
 import ./wire { Header, Part, Positive, Sequence }
-
-// FORMAT.md's definitions, in terms of nothing but the parts. The code is proved to match them.
-spec fn has_part(parts: [Part], bulletin: Header, number: Int) -> Bool {
-  any received in parts { received.header == bulletin and received.number == number }
-}
-
-spec fn parts_agree(parts: [Part], bulletin: Header) -> Bool {
-  every a in parts {
-    every b in parts {
-      if a.header == bulletin and b.header == bulletin and a.number == b.number {
-        a.entries == b.entries
-      }
-    }
-  }
-}
-
-pub spec fn arrived_whole(parts: [Part], bulletin: Header) -> Bool {
-  parts_agree(parts, bulletin)
-    and every number in 1..=bulletin.part_count { has_part(parts, bulletin, number) }
-}
-
-pub spec fn newer_arrived_whole(parts: [Part], bulletin: Header) -> Bool {
-  any newer in parts {
-    newer.header.sequence > bulletin.sequence and arrived_whole(parts, newer.header)
-  }
-}
 
 proof fn judged_by_own_parts(parts: [Part], bulletin: Header, own: [Part]) {
   require every received in own { received.header == bulletin and parts.has(received) }

@@ -1,6 +1,7 @@
 // Decides each run's status from the valid parts that have arrived.
 import ./assembly { Arrivals }
-import ./runs { RunName, State }
+import ./rules { arrived_whole, may_be_open, must_be_closed, newer_arrived_whole, says }
+import ./runs { Entry, RunName, State }
 import ./wire { Header, Part }
 
 pub type Status = open | closed | unknown(Doubt)
@@ -25,9 +26,31 @@ fn recency(mention: Mention) -> (Int, Bool, Moment) {
   (mention.bulletin.sequence, mention.state == :closed, mention.bulletin.expires)
 }
 
+spec fn has_current_closure(mentions: [Mention], arrivals: Arrivals, now: Moment) -> Bool {
+  any closure in mentions {
+    closure.state == :closed and is_current(closure.bulletin, arrivals, now)
+  }
+}
+
+spec fn has_valid_opening(mentions: [Mention], arrivals: Arrivals, now: Moment) -> Bool {
+  any opening in mentions {
+    opening.state == :open
+      and is_current(opening.bulletin, arrivals, now)
+      and arrivals.is_complete(opening.bulletin)
+      and every closure in mentions {
+        closure.state != :closed or closure.bulletin.sequence < opening.bulletin.sequence
+      }
+  }
+}
+
 // `mentions` is all that has been said about one run.
 fn decide(mentions: [Mention], arrivals: Arrivals, now: Moment) -> Row {
   require not mentions.is_empty()
+  claim any mention in mentions { result.run == mention.run }
+  claim (result.status == :closed) == has_current_closure(mentions, arrivals, now)
+  claim (result.status == :open)
+    == (not has_current_closure(mentions, arrivals, now)
+      and has_valid_opening(mentions, arrivals, now))
 
   closures = mentions.filter(mention => mention.state == :closed)
   current_closures = closures.filter(closure => is_current(closure.bulletin, arrivals, now))
@@ -60,7 +83,24 @@ fn doubt(bulletin: Header, arrivals: Arrivals, now: Moment) -> Doubt {
 
 fn Mention.row(self, status: Status) -> Row { Row { run: @run, status, bulletin: @bulletin } }
 
+spec fn comes_from(mention: Mention, parts: [Part]) -> Bool {
+  any received in parts {
+    received.header == mention.bulletin and says(received, mention.state, mention.run)
+  }
+}
+
+spec fn lists(mentions: [Mention], bulletin: Header, entry: Entry) -> Bool {
+  any mention in mentions {
+    mention.bulletin == bulletin and mention.state == entry.state and mention.run == entry.run
+  }
+}
+
 fn all_mentions(parts: [Part]) -> List<Mention> {
+  claim every mention in result { comes_from(mention, parts) }
+  claim every received in parts {
+    every entry in received.entries { lists(result, received.header, entry) }
+  }
+
   var mentions = List<Mention>()
   for received in parts {
     for entry in received.entries {
@@ -71,11 +111,52 @@ fn all_mentions(parts: [Part]) -> List<Mention> {
   mentions
 }
 
+// One run's mentions are enough to apply the rules to it.
+proof fn judged_by_own_mentions(
+  parts: [Part],
+  run: Str,
+  mentions: [Mention],
+  arrivals: Arrivals,
+  now: Moment,
+) {
+  require every bulletin: Header {
+    arrivals.is_complete(bulletin) == arrived_whole(parts, bulletin)
+  }
+
+  require every bulletin: Header {
+    arrivals.is_superseded(bulletin) == newer_arrived_whole(parts, bulletin)
+  }
+
+  require every mention in mentions { mention.run == run and comes_from(mention, parts) }
+  require every received in parts {
+    every entry in received.entries { entry.run != run or lists(mentions, received.header, entry) }
+  }
+
+  claim has_current_closure(mentions, arrivals, now) == must_be_closed(parts, run, now)
+  claim has_valid_opening(mentions, arrivals, now) == may_be_open(parts, run, now)
+  claim not (must_be_closed(parts, run, now) and may_be_open(parts, run, now))
+}
+
+spec fn follows_rules(row: Row, parts: [Part], now: Moment) -> Bool {
+  (row.status == :closed) == must_be_closed(parts, row.run, now)
+    and (row.status == :open) == may_be_open(parts, row.run, now)
+}
+
 // Returns a row for each run that a part names, in order of name.
 pub fn rows(parts: [Part], now: Moment) -> List<Row> {
+  claim every row in result { follows_rules(row, parts, now) }
+  claim every received in parts {
+    every entry in received.entries {
+      any row in result { row.run == entry.run }
+    }
+  }
+
   arrivals = Arrivals.of(parts)
   var decided = List<Row>()
-  for _, mentions in all_mentions(parts).group_by(mention => mention.run) {
+  for run, mentions in all_mentions(parts).group_by(mention => mention.run) {
+    invariant every row in decided { follows_rules(row, parts, now) }
+
+    proof judged_by_own_mentions(parts, run, mentions, arrivals, now)
     decided.push(decide(mentions, arrivals, now))
   }
 

@@ -1,5 +1,4 @@
 import random
-import ./runs { Entry }
 import ./wire { Positive, Sequence }
 
 fn hour(count: Int) -> Moment { Moment.from_seconds(count * 3600) }
