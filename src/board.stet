@@ -162,3 +162,47 @@ pub fn rows(parts: [Part], now: Moment) -> List<Row> {
 
   decided.sorted_by(row => row.run[..])
 }
+
+// Whatever the rules say, these must never happen to a skier.
+
+// No run is shown open if the patrol's last word was to close it, however long ago that was.
+pub proof fn last_closure_holds(parts: [Part], closure: Part, run: RunName, now: Moment) {
+  require parts.has(closure), says(closure, :closed, run)
+  require every other in parts {
+    not says(other, :open, run) or other.header.sequence <= closure.header.sequence
+  }
+
+  claim every row in rows(parts, now) { row.run != run or row.status != :open }
+}
+
+// No run opens just because time has passed.
+pub proof fn waiting_opens_nothing(parts: [Part], earlier: Moment, later: Moment) {
+  require earlier <= later
+  claim every after in rows(parts, later) {
+    every before in rows(parts, earlier) {
+      if before.run == after.run and after.status == :open { before.status == :open }
+    }
+  }
+}
+
+// No run's status depends on the order of the parts, or on how often each arrived.
+pub proof fn order_is_ignored(parts: [Part], jumbled: [Part], now: Moment) {
+  require every received in parts { jumbled.has(received) }
+  require every received in jumbled { parts.has(received) }
+  claim every a in rows(parts, now) {
+    every b in rows(jumbled, now) {
+      if a.run == b.run {
+        (a.status == :open) == (b.status == :open)
+          and (a.status == :closed) == (b.status == :closed)
+      }
+    }
+  }
+
+  prove every bulletin: Header {
+    arrived_whole(parts, bulletin) == arrived_whole(jumbled, bulletin)
+  }
+
+  prove every bulletin: Header {
+    newer_arrived_whole(parts, bulletin) == newer_arrived_whole(jumbled, bulletin)
+  }
+}
