@@ -6,7 +6,7 @@ import ./wire { Header, Part, Positive, Sequence }
 proof fn judged_by_own_parts(parts: [Part], bulletin: Header, own: [Part]) {
   require every received in own { received.header == bulletin and parts.has(received) }
   require every received in parts { received.header != bulletin or own.has(received) }
-  claim every number: Int {
+  claim every number: Positive {
     has_part(parts, bulletin, number) == any received in own { received.number == number }
   }
 
@@ -18,7 +18,7 @@ proof fn judged_by_own_parts(parts: [Part], bulletin: Header, own: [Part]) {
 // What has arrived of one bulletin.
 pub type Assembly {
   part_count: Positive,
-  entries_by_number: Map<Int, List<Entry>> = Map(),
+  entries_by_number: Map<Positive, List<Entry>> = Map(),
 
   // Two valid parts with one number differ. They can't both be intact, and nothing says which is.
   pub readonly has_conflict: Bool = false,
@@ -29,7 +29,7 @@ pub data Gap { first: Int, last: Int }
 
 fn Assembly.of(part_count: Positive, parts: [Part]) -> Assembly {
   claim result.part_count == part_count
-  claim every number: Int {
+  claim every number: Positive {
     result.entries_by_number.has(number) == any received in parts { received.number == number }
   }
 
@@ -37,9 +37,9 @@ fn Assembly.of(part_count: Positive, parts: [Part]) -> Assembly {
     any b in parts { a.number == b.number and a.entries != b.entries }
   }
 
-  var entries_by_number = Map<Int, List<Entry>>(), has_conflict = false
+  var entries_by_number = Map<Positive, List<Entry>>(), has_conflict = false
   for at, received in parts {
-    invariant every number: Int {
+    invariant every number: Positive {
       entries_by_number.has(number) == any a in parts[..at] { a.number == number }
     }
 

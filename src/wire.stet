@@ -111,8 +111,14 @@ pub table Rejection | message: LogLine {
   bad_entry         | "an entry is malformed or missing"
 }
 
+spec fn has_right_checksum(line: [u8]) -> Bool {
+  line.size >= 9 and line[line.size - 8..] == hex_text(crc.crc32_of(0, line[..line.size - 9]))
+}
+
 // Returns the text that the line's checksum covers, if the checksum is right.
 fn verified_body(line: [u8]) -> Str? {
+  claim if result is not none { has_right_checksum(line) }
+
   (body, stated) = (try line.utf8()).cut_last(' ')
   if try stated == checksum(body) { body } else { none }
 }
@@ -152,6 +158,10 @@ fn parse_entry(field: Str) -> Entry? {
 }
 
 pub fn Part.parse(line: [u8]) -> Part {
+  // No line can crash the reader, and so keep it from the parts that follow.
+  claim never panics
+  claim if succeeds { line.size <= 160 and has_right_checksum(line) }
+
   if line.size > max_line_size { fail Rejection.too_long }
   body = verified_body(line) else fail Rejection.bad_checksum
   fields = body.split(' ').list()
