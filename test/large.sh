@@ -1,0 +1,26 @@
+#!/bin/sh
+# Sends a bulletin far larger than any mountain's through the built program, $PROGRAM.
+set -eu
+
+status() { "$PROGRAM" status --at 2027-01-06T09:00:00Z; }
+count() { awk -v status="$1" '$2 == status { n++ } END { print n + 0 }' board; }
+
+awk 'BEGIN { for (n = 1; n <= 200000; n++) print (n % 4 ? "open" : "closed"), "Run", n }' > runs.txt
+"$PROGRAM" encode --sequence 9223372036854775807 --expires 9999-12-31T23:59:59Z runs.txt > parts
+awk 'length > 160 { exit 1 }' parts
+
+# Out of order and repeated.
+sort -r parts parts | status > board
+[ "$(count open) $(count closed) $(count unknown)" = "150000 50000 0" ]
+
+# Losing the last part leaves only the closures.
+sed '$d' parts | status > board 2> err
+[ "$(count open) $(count closed)" = "0 50000" ]
+grep -q 'is incomplete: missing' err
+
+# A 20 MB line and a flood of damaged parts are each reported, and hide nothing.
+code=0
+{ head -c 20000000 /dev/zero; echo; sed 's/run/rum/' parts; cat parts; } | status > board 2> err || code=$?
+[ "$code" = 1 ]
+[ "$(count open) $(count closed) $(count unknown)" = "150000 50000 0" ]
+[ "$(grep -c 'is rejected' err)" -eq "$(($(wc -l < parts) + 1))" ]
