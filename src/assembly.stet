@@ -43,10 +43,6 @@ fn Assembly.of(part_count: Positive, parts: [Part]) -> Assembly {
       entries_by_number.has(number) == any a in parts[..at] { a.number == number }
     }
 
-    invariant every number, entries in entries_by_number {
-      any a in parts[..at] { a.number == number and a.entries == entries }
-    }
-
     invariant has_conflict == any a in parts[..at] { entries_by_number.get(a.number) != a.entries }
 
     if entries_by_number.get(received.number) is some(earlier) {

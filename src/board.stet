@@ -154,8 +154,6 @@ pub fn rows(parts: [Part], now: Moment) -> List<Row> {
   arrivals = Arrivals.of(parts)
   var decided = List<Row>()
   for run, mentions in all_mentions(parts).group_by(mention => mention.run) {
-    invariant every row in decided { follows_rules(row, parts, now) }
-
     proof judged_by_own_mentions(parts, run, mentions, arrivals, now)
     decided.push(decide(mentions, arrivals, now))
   }

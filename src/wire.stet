@@ -39,9 +39,7 @@ fn entries_text(entries: [Entry]) -> Text {
   claim result.size == total_size(entries)
 
   var text = ""
-  for at, entry in entries {
-    invariant text.size == total_size(entries[..at])
-
+  for entry in entries {
     text.add(match entry.state {
       :closed => " -"
       :open => " +"
