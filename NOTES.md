@@ -6,7 +6,8 @@
    describes the whole mountain, so a run that the newest complete one leaves out becomes unknown,
    whether it was open or closed.
 2. **Does a complete bulletin go on superseding after it has expired?** Taken as yes, so that old
-   news never comes back. Its runs become unknown.
+   news never comes back. Its runs become unknown. The cost is that a bulletin sent with far too
+   high a number overrides all later ones, closures too, until the patrol numbers above it.
 3. **Does an expired closure still count as "whatever last closed" a run?** Taken as yes. The run
    becomes unknown, and only a newer bulletin can open it.
 4. **Should an incomplete bulletin suspend older openings?** Taken as no, since the spec lets only a

@@ -60,8 +60,9 @@ Both commands read standard input if there's no file, or it's `-`.
 
 ## What's only tested
 
-- That a part's line follows FORMAT.md and reads back as the same part, and that damage gets it
-  rejected. The tests change, add and drop every single byte of a sample.
+- That a part's line follows FORMAT.md, including how its checksum is written in hex, and reads back
+  as the same part.
+- That damage gets a line rejected. The tests change, add and drop every single byte of a sample.
 - Reading the list of runs, and sending closures first.
 - The commands themselves: splitting the input into lines, printing the statuses with their
   bulletins and reasons, the warnings and the exit codes. A script sends a bulletin of 200,000 runs.
