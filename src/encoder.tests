@@ -1,4 +1,5 @@
 import ./runs { State }
+import ./samples { DrawnEntries }
 
 const expires = Moment.from_seconds(1_799_251_200)
 
@@ -26,6 +27,10 @@ fn check_round_trip(sequence: Sequence, entries: [Entry]) {
 test "every entry arrives whole, closures first" (sequence: Sequence, sizes: [(State, NameSize)]) {
   if sizes.is_empty() { return }
   check_round_trip(sequence, sizes.map(((state, size)) => entry_of_size(state, size)))
+}
+
+test "entries with any names arrive whole" (sequence: Sequence, drawn: DrawnEntries) {
+  check_round_trip(sequence, drawn.map(entry => entry.build()))
 }
 
 test "parts still fit when their numbers gain a digit" {

@@ -1,3 +1,5 @@
+import ./samples { DrawnPart, Seconds }
+
 // This checksum was worked out with zlib.
 const sample = "PS1 42 2/3 2027-01-06T16:00:00Z 00c0ffee -north-face +bunny-hill 61605f01"
 
@@ -25,12 +27,53 @@ test "a part is written and read as FORMAT.md says" {
   expect Part.parse(sample) == sample_part()
 }
 
-type Seconds = Int where time.min_millis / 1000 <= it <= time.max_millis / 1000
-
 test "any header reads back" (sequence: Sequence, a: Positive, b: Positive, at: Seconds, tag: u32) {
   header = Header { sequence, part_count: max(a, b), expires: Moment.from_seconds(at), tag }
   sent = Part { ..sample_part(), header, number: min(a, b) }
   expect Part.parse(sent.line()) == sent
+}
+
+test "any part reads back" (drawn: DrawnPart) {
+  expect Part.parse(drawn.build().line()) == drawn.build()
+}
+
+test "a name that looks like a sign or another field reads back" {
+  run: RunName = each("-", "--", "-a", "a-", "0", "ps1", "00c0ffee", "2027-01-06", "-".repeat(40))
+  sent = Part { ..sample_part(), entries: [Entry { state: each(:closed, :open), run }] }
+  expect Part.parse(sent.line()) == sent
+}
+
+test "two parts that run together are rejected" (first: DrawnPart, second: DrawnPart) {
+  for between in ["", " ", "\r", " +", " -"] {
+    expect is_rejected(first.build().line() + between + second.build().line())
+    expect is_rejected(first.build().line() + between + first.build().line())
+  }
+}
+
+// A splice can put one of the two lines together again, and then it isn't damaged.
+fn check_splices(first: Str, second: Str) {
+  for end in 0..=first.size {
+    for start in 0..=second.size {
+      spliced = first[..end] + second[start..]
+      expect is_rejected(spliced) == (spliced != first and spliced != second)
+    }
+  }
+}
+
+test "no start of one part joins the end of another" (first: DrawnPart, second: DrawnPart) {
+  check_splices(first.build().line(), second.build().line())
+}
+
+test "no splice of two parts that are nearly the same makes a third" {
+  first = sample_part()
+  reopened = first.entries.map(entry => Entry { ..entry, state: :open })
+  second = each(
+    first,
+    Part { ..first, number: 3, entries: reopened },
+    Part { ..first, header: Header { ..first.header, sequence: 43 }, entries: reopened },
+  )
+  check_splices(first.line(), second.line())
+  check_splices(second.line(), first.line())
 }
 
 test "changing, adding or losing any one byte gets a part rejected" {
