@@ -1,5 +1,8 @@
 // These tests run the real main on a simulated machine.
+import random { Rng }
 import server/scenarios { CommandResult, run_command, start_command }
+import ./link
+import ./model { Bulletin, Sent, time_at }
 
 const morning_runs = """
   open Bunny Hill
@@ -173,5 +176,92 @@ test "a reader that goes away ends the tool with 141" with scenarios {
     process = start_command("{encode_morning} runs.txt")
     process.close_output()
     expect process.wait_for_exit(1m) == 141
+  })
+}
+
+// There are few, so that bulletins overlap, and some are long, so that they take several parts.
+const mountain: List<Text> = [
+  "a",
+  "7",
+  "ridge",
+  "ridge-2",
+  "devils-elbow-below-the-old-quad-chair",
+  "zigzag-through-the-jack-pines-2027",
+  "the-long-way-home-by-sunrise-bowl-road",
+  "powder-keg-chutes-3-4-5-6-8-and-9",
+] + List.filled_by(9, n => "upper-timberline-traverse-to-the-lodge-{n}")
+
+fn draw_bulletin(edit rng: Rng) -> Bulletin {
+  listed = rng.sample(mountain, rng.between(1, mountain.size))
+  closures = rng.between(0, (listed.size + 1) / 2)
+  Bulletin {
+    sequence: rng.between(8, 11),
+    until: rng.between(10, 13),
+    closed: listed[..closures],
+    open: listed[closures..],
+  }
+}
+
+// Types the bulletin as a patroller might, and encodes it.
+fn send(bulletin: Bulletin) -> Sent {
+  typed = bulletin.open.map(run => "open {run.replace("-", " ")}\n")
+    + bulletin.closed.map(run => "Closed  {run.upper_ascii()}\r\n")
+  outcome = run_command(
+    "encode --sequence {bulletin.sequence} --expires {time_at(bulletin.until)}",
+    input: typed.join(""),
+  )
+  expect outcome.exit_code == 0 and outcome.stderr == ""
+  expect outcome.stdout.lines().all(line => line.size <= 160)
+
+  entries = outcome.stdout.words().filter(word => word[0] is '+' | '-')
+  meant = bulletin.closed.map(run => "-{run}") + bulletin.open.map(run => "+{run}")
+  expect entries.join(" ") == meant.join(" ")
+  Sent { bulletin, lines: outcome.stdout.lines().map(line => "{line}") }
+}
+
+// Sends a day's bulletins over a bad link, and compares all that `status` says with the model.
+fn check_day(seed: u64) -> CommandResult {
+  var rng = random.new(seed), all_sent = List<Sent>()
+  for _ in 0..rng.between(1, 4) { all_sent.push_unique(send(draw_bulletin(edit rng))) }
+
+  risk = [0.0, 0.2, 0.5, 0.9][rng.below(4)]
+  input = link.carry(all_sent.flat_map(sent => sent.lines), risk, edit rng)
+  hour = rng.between(9, 12)
+  outcome = run_command("status --at {time_at(hour)}", input)
+
+  expected = model.expected(all_sent, input, hour)
+  expect outcome.stdout.lines().map(line => line.words().list().join(" ")) == expected.board
+  expect outcome.exit_code == if expected.rejected_lines.is_empty() { 0 } else { 1 }
+
+  messages = outcome.stderr.lines()
+  for index, number in expected.rejected_lines {
+    expect messages[index].starts_with("piste: line {number} is rejected: ")
+  }
+
+  // Bulletins that share a number are warned of in the order of their tags, which the model lacks.
+  expect messages[expected.rejected_lines.size..].sorted().join("\n")
+    == expected.warnings.sorted().join("\n")
+  outcome
+}
+
+test "status agrees with a model, whatever the link does" (seed: u64) with scenarios {
+  with_tool(() => { _ = check_day(seed) })
+}
+
+test "the drawn days reach every status, reason and warning" with scenarios {
+  with_tool(() => {
+    var said = ""
+    for seed in 0..60 {
+      outcome = check_day(u64(seed))
+      said += outcome.stdout + outcome.stderr
+    }
+
+    for words in [" open ", " closed ", " expired ", "is superseded\n", "is incomplete\n"] {
+      expect said.count(words) >= 10
+    }
+
+    for words in ["missing 1-", "missing 1, ", "longer than 160", "checksum", "no valid parts"] {
+      expect said.contains(words)
+    }
   })
 }

@@ -1,0 +1,49 @@
+// A link that loses, repeats, shuffles and damages the lines that it carries.
+import random { Rng }
+
+type Mishap =
+  | lost
+  | repeated
+  | padded
+  | byte_changed
+  | burst
+  | start_lost
+  | end_lost
+  | broken_in_two
+  | run_together
+  | spliced
+  | sent_again_after_damage
+
+fn befall(mishap: Mishap, line: [u8], other: [u8], edit rng: Rng) -> List<List<u8>> {
+  at = rng.below(line.size)
+  (start, end) = (line[..at], line[at..])
+  match mishap {
+    :lost => []
+    :repeated => [copy line, copy line]
+    :padded => [concat(["\n \t", line, " \r"])]
+    :byte_changed => [concat([start, rng.bytes(1), end[1..]])]
+    :burst => [concat([start, rng.bytes(12), end[rng.below(end.size)..]])]
+    :start_lost => [copy end]
+    :end_lost => [copy start]
+    :broken_in_two => [copy start, copy end]
+    :run_together => [concat([line, if rng.chance(0.5) { " " } else { "" }, other])]
+    :spliced => [concat([start, other[min(at, other.size)..]])]
+    :sent_again_after_damage => [concat([start, end[1..]]), copy line]
+  }
+}
+
+// Returns what the receiver gets, where `risk` is each line's chance of a mishap.
+pub fn carry(lines: [Text], risk: F64, edit rng: Rng) -> List<u8> {
+  var received = List<List<u8>>()
+  for line in lines {
+    if rng.chance(risk) {
+      (mishap, other) = (Mishap.all[rng.below(Mishap.all.size)], lines[rng.below(lines.size)])
+      received.append(befall(mishap, line, other, edit rng))
+    } else {
+      received.push(line.bytes)
+    }
+  }
+
+  rng.shuffle(edit received)
+  received.join("\n")
+}
