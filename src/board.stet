@@ -43,14 +43,44 @@ spec fn has_valid_opening(mentions: [Mention], arrivals: Arrivals, now: Moment) 
   }
 }
 
+// Whether the mention could stand behind the status.
+spec fn supports(mention: Mention, status: Status, arrivals: Arrivals, now: Moment) -> Bool {
+  match status {
+    :closed => mention.state == :closed and is_current(mention.bulletin, arrivals, now)
+    :open => mention.state == :open
+      and is_current(mention.bulletin, arrivals, now)
+      and arrivals.is_complete(mention.bulletin)
+    :unknown(_) => true
+  }
+}
+
+spec fn rests_on(
+  row: Row,
+  mention: Mention,
+  mentions: [Mention],
+  arrivals: Arrivals,
+  now: Moment,
+) -> Bool {
+  row.run == mention.run
+    and row.bulletin == mention.bulletin
+    and supports(mention, row.status, arrivals, now)
+    and every other in mentions {
+      not supports(other, row.status, arrivals, now) or recency(other) <= recency(mention)
+    }
+}
+
 // `mentions` is all that has been said about one run.
 fn decide(mentions: [Mention], arrivals: Arrivals, now: Moment) -> Row {
   require not mentions.is_empty()
-  claim any mention in mentions { result.run == mention.run }
+  claim any mention in mentions { rests_on(result, mention, mentions, arrivals, now) }
   claim (result.status == :closed) == has_current_closure(mentions, arrivals, now)
   claim (result.status == :open)
     == (not has_current_closure(mentions, arrivals, now)
       and has_valid_opening(mentions, arrivals, now))
+  claim if result.status is :unknown(reason) {
+    reason == doubt(result.bulletin, arrivals, now)
+      and (reason != :incomplete or not arrivals.is_complete(result.bulletin))
+  }
 
   closures = mentions.filter(mention => mention.state == :closed)
   current_closures = closures.filter(closure => is_current(closure.bulletin, arrivals, now))
@@ -84,9 +114,7 @@ fn doubt(bulletin: Header, arrivals: Arrivals, now: Moment) -> Doubt {
 fn Mention.row(self, status: Status) -> Row { Row { run: @run, status, bulletin: @bulletin } }
 
 spec fn comes_from(mention: Mention, parts: [Part]) -> Bool {
-  any received in parts {
-    received.header == mention.bulletin and says(received, mention.state, mention.run)
-  }
+  rules.bulletin_says(parts, mention.bulletin, mention.state, mention.run)
 }
 
 spec fn lists(mentions: [Mention], bulletin: Header, entry: Entry) -> Bool {
@@ -135,6 +163,11 @@ proof fn judged_by_own_mentions(
   claim has_current_closure(mentions, arrivals, now) == must_be_closed(parts, run, now)
   claim has_valid_opening(mentions, arrivals, now) == may_be_open(parts, run, now)
   claim not (must_be_closed(parts, run, now) and may_be_open(parts, run, now))
+  claim every row: Row {
+    every mention in mentions {
+      if rests_on(row, mention, mentions, arrivals, now) { cites_right_bulletin(row, parts, now) }
+    }
+  }
 }
 
 spec fn follows_rules(row: Row, parts: [Part], now: Moment) -> Bool {
@@ -142,9 +175,41 @@ spec fn follows_rules(row: Row, parts: [Part], now: Moment) -> Bool {
     and (row.status == :open) == may_be_open(parts, row.run, now)
 }
 
+spec fn cites_right_bulletin(row: Row, parts: [Part], now: Moment) -> Bool {
+  match row.status {
+    :closed => rules.is_latest_closure(parts, row.bulletin, row.run, now)
+    :open => rules.is_latest_opening(parts, row.bulletin, row.run, now)
+    :unknown(_) => rules.is_last_word(parts, row.bulletin, :closed, row.run)
+      or rules.is_last_word(parts, row.bulletin, :open, row.run)
+  }
+}
+
+spec fn gives_true_reason(row: Row, parts: [Part], now: Moment) -> Bool {
+  match row.status {
+    :open | :closed => true
+    :unknown(:superseded) => newer_arrived_whole(parts, row.bulletin)
+    :unknown(:expired) =>
+      now >= row.bulletin.expires and not newer_arrived_whole(parts, row.bulletin)
+    :unknown(:incomplete) =>
+      rules.in_force(parts, row.bulletin, now) and not arrived_whole(parts, row.bulletin)
+  }
+}
+
 // Returns a row for each run that a part names, in order of name.
 pub fn rows(parts: [Part], now: Moment) -> List<Row> {
   claim every row in result { follows_rules(row, parts, now) }
+  claim every row in result { cites_right_bulletin(row, parts, now) }
+  claim every row in result { gives_true_reason(row, parts, now) }
+
+  // There's one row for each run that's named, and no other.
+  claim result.all_distinct(row => row.run)
+  claim every at in 1..result.size { result[at - 1].run <= result[at].run }
+  claim every row in result {
+    any received in parts {
+      says(received, :open, row.run) or says(received, :closed, row.run)
+    }
+  }
+
   claim every received in parts {
     every entry in received.entries {
       any row in result { row.run == entry.run }
@@ -183,18 +248,53 @@ pub proof fn waiting_opens_nothing(parts: [Part], earlier: Moment, later: Moment
   }
 }
 
-// No run's status depends on the order of the parts, or on how often each arrived.
+spec fn look_alike(a: Row, b: Row) -> Bool {
+  a.run == b.run
+    and a.status == b.status
+    and a.bulletin.sequence == b.bulletin.sequence
+    and a.bulletin.expires == b.bulletin.expires
+}
+
+// Nothing that a row shows depends on the order of the parts, or on how often each arrived.
 pub proof fn order_is_ignored(parts: [Part], jumbled: [Part], now: Moment) {
   require every received in parts { jumbled.has(received) }
   require every received in jumbled { parts.has(received) }
   claim every a in rows(parts, now) {
+    any b in rows(jumbled, now) { a.run == b.run }
+  }
+
+  claim every a in rows(parts, now) {
     every b in rows(jumbled, now) {
-      if a.run == b.run {
-        (a.status == :open) == (b.status == :open)
-          and (a.status == :closed) == (b.status == :closed)
-      }
+      if a.run == b.run { look_alike(a, b) }
     }
   }
+
+  prove every b in rows(jumbled, now) { is_right(b, parts, now) } by {
+    is_right_in_any_order(b, parts, jumbled, now)
+  }
+
+  prove every a in rows(parts, now) {
+    every b in rows(jumbled, now) {
+      if a.run == b.run { look_alike(a, b) }
+    }
+  } by {
+    one_row_is_right(a, b, parts, now)
+  }
+}
+
+spec fn is_right(row: Row, parts: [Part], now: Moment) -> Bool {
+  follows_rules(row, parts, now)
+    and cites_right_bulletin(row, parts, now)
+    and gives_true_reason(row, parts, now)
+}
+
+proof fn is_right_in_any_order(row: Row, parts: [Part], jumbled: [Part], now: Moment) {
+  require every received in parts { jumbled.has(received) }
+  require every received in jumbled { parts.has(received) }
+  require is_right(row, jumbled, now)
+  claim follows_rules(row, parts, now)
+  claim cites_right_bulletin(row, parts, now)
+  claim gives_true_reason(row, parts, now)
 
   prove every bulletin: Header {
     arrived_whole(parts, bulletin) == arrived_whole(jumbled, bulletin)
@@ -203,4 +303,10 @@ pub proof fn order_is_ignored(parts: [Part], jumbled: [Part], now: Moment) {
   prove every bulletin: Header {
     newer_arrived_whole(parts, bulletin) == newer_arrived_whole(jumbled, bulletin)
   }
+}
+
+// The claims on `rows` leave no choice in what a run's row shows.
+proof fn one_row_is_right(a: Row, b: Row, parts: [Part], now: Moment) {
+  require a.run == b.run, is_right(a, parts, now), is_right(b, parts, now)
+  claim look_alike(a, b)
 }

@@ -32,7 +32,7 @@ pub spec fn says(received: Part, state: State, run: Str) -> Bool {
   any entry in received.entries { entry.state == state and entry.run == run }
 }
 
-spec fn in_force(parts: [Part], bulletin: Header, now: Moment) -> Bool {
+pub spec fn in_force(parts: [Part], bulletin: Header, now: Moment) -> Bool {
   now < bulletin.expires and not newer_arrived_whole(parts, bulletin)
 }
 
@@ -51,4 +51,50 @@ pub spec fn may_be_open(parts: [Part], run: Str, now: Moment) -> Bool {
         not says(closure, :closed, run) or closure.header.sequence < opening.header.sequence
       }
   }
+}
+
+pub spec fn bulletin_says(parts: [Part], bulletin: Header, state: State, run: Str) -> Bool {
+  any received in parts { received.header == bulletin and says(received, state, run) }
+}
+
+// Of two bulletins with one number, the one that lasts longer counts as the later.
+spec fn is_no_later(a: Header, b: Header) -> Bool {
+  a.sequence < b.sequence or (a.sequence == b.sequence and a.expires <= b.expires)
+}
+
+// The bulletin is the latest of the current ones that close the run.
+pub spec fn is_latest_closure(parts: [Part], bulletin: Header, run: Str, now: Moment) -> Bool {
+  bulletin_says(parts, bulletin, :closed, run)
+    and in_force(parts, bulletin, now)
+    and every other in parts {
+      if says(other, :closed, run) and in_force(parts, other.header, now) {
+        is_no_later(other.header, bulletin)
+      }
+    }
+}
+
+// The bulletin is the latest of the current, complete ones that open the run.
+pub spec fn is_latest_opening(parts: [Part], bulletin: Header, run: Str, now: Moment) -> Bool {
+  bulletin_says(parts, bulletin, :open, run)
+    and in_force(parts, bulletin, now)
+    and arrived_whole(parts, bulletin)
+    and every other in parts {
+      if says(other, :open, run) and in_force(parts, other.header, now) {
+        not arrived_whole(parts, other.header) or is_no_later(other.header, bulletin)
+      }
+    }
+}
+
+// The bulletin is the latest to name the run. Under one number, a closure comes after an opening.
+pub spec fn is_last_word(parts: [Part], bulletin: Header, state: State, run: Str) -> Bool {
+  bulletin_says(parts, bulletin, state, run)
+    and (every other in parts {
+      not says(other, state, run) or is_no_later(other.header, bulletin)
+    })
+    and every other in parts {
+      match state {
+        :closed => not says(other, :open, run) or other.header.sequence <= bulletin.sequence
+        :open => not says(other, :closed, run) or other.header.sequence < bulletin.sequence
+      }
+    }
 }
