@@ -162,6 +162,15 @@ test "status says which parts to ask for again" with scenarios {
   })
 }
 
+test "two versions of one part don't hide that another is missing" with scenarios {
+  with_tool(() => {
+    first = Part.parse(morning_1.trim())
+    rival = Part { ..first, entries: first.entries[1..] }
+    expect status_at("09:00", morning_1 + rival.line()).stderr
+      == "piste: bulletin 42 is incomplete: missing 2 of 2, and two versions of one part differ\n"
+  })
+}
+
 test "status with no parts, no file or no time" with scenarios {
   with_tool(() => {
     expect status_at("09:00", "") == message_only(0, "no valid parts, so no run's status is known")

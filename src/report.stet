@@ -23,11 +23,12 @@ fn gap_text(gap: Gap) -> Text {
 }
 
 pub fn incomplete_warning(bulletin: Header, arrived: Assembly) -> Text {
-  reason = if arrived.has_conflict {
-    "two versions of one part differ"
-  } else {
-    "missing {arrived.gaps().map(gap_text).join(", ")} of {bulletin.part_count}"
+  var reasons = List<Text>()
+  gaps = arrived.gaps()
+  if not gaps.is_empty() {
+    reasons.push("missing {gaps.map(gap_text).join(", ")} of {bulletin.part_count}")
   }
 
-  "bulletin {bulletin.sequence} is incomplete: {reason}"
+  if arrived.has_conflict { reasons.push("two versions of one part differ") }
+  "bulletin {bulletin.sequence} is incomplete: {reasons.join(", and ")}"
 }
