@@ -1,5 +1,5 @@
 // Gathers the parts of each bulletin, to tell which bulletins have arrived whole.
-import ./rules { arrived_whole, has_part, newer_arrived_whole, parts_agree }
+import ./rules { arrived_partly, arrived_whole, has_part, newer_arrived_whole, parts_agree }
 import ./runs { Entry }
 import ./wire { Header, Part, Positive, Sequence }
 
@@ -23,11 +23,17 @@ pub type Assembly {
   // Two valid parts with one number differ. They can't both be intact, and nothing says which is.
   pub readonly has_conflict: Bool = false,
 }
+  claim every number, _ in @entries_by_number { number <= @part_count }
 
 // Part numbers that haven't arrived, including both ends.
 pub data Gap { first: Int, last: Int }
 
+spec fn covers(gaps: [Gap], number: Int) -> Bool {
+  any gap in gaps { gap.first <= number <= gap.last }
+}
+
 fn Assembly.of(part_count: Positive, parts: [Part]) -> Assembly {
+  proved require every received in parts { received.number <= part_count }
   claim result.part_count == part_count
   claim every number: Positive {
     result.entries_by_number.has(number) == any received in parts { received.number == number }
@@ -68,8 +74,24 @@ fn Assembly.is_complete(self) -> Bool {
 }
 
 pub fn Assembly.gaps(self) -> List<Gap> {
+  claim every number: Positive {
+    covers(result, number) == (number <= @part_count and not @entries_by_number.has(number))
+  }
+
+  // The gaps are in order, and no two touch.
+  claim every gap in result { 1 <= gap.first <= gap.last <= @part_count }
+  claim every at in 1..result.size { result[at - 1].last + 1 < result[at].first }
+
   var gaps = List<Gap>(), previous = 0
-  for number in @entries_by_number.keys().sorted() {
+  numbers = @entries_by_number.keys().sorted()
+  for at, number in numbers {
+    invariant previous == if at == 0 { 0 } else { numbers[at - 1] }
+    invariant every gap in gaps { 1 <= gap.first <= gap.last < previous }
+    invariant every index in 1..gaps.size { gaps[index - 1].last + 1 < gaps[index].first }
+    invariant every other: Positive {
+      covers(gaps, other) == (other <= previous and not numbers.has(other))
+    }
+
     if previous < number - 1 { gaps.push(Gap { first: previous + 1, last: number - 1 }) }
     previous = number
   }
@@ -85,6 +107,15 @@ pub type Arrivals {
   newest_complete: Sequence?,
 }
 
+// The assembly holds just what has arrived of this bulletin.
+spec fn Assembly.matches(self, parts: [Part], bulletin: Header) -> Bool {
+  @part_count == bulletin.part_count
+    and @has_conflict == not parts_agree(parts, bulletin)
+    and every number: Positive {
+      @entries_by_number.has(number) == has_part(parts, bulletin, number)
+    }
+}
+
 pub fn Arrivals.of(parts: [Part]) -> Arrivals {
   claim every bulletin: Header {
     result.is_complete(bulletin) == arrived_whole(parts, bulletin)
@@ -93,6 +124,12 @@ pub fn Arrivals.of(parts: [Part]) -> Arrivals {
   claim every bulletin: Header {
     result.is_superseded(bulletin) == newer_arrived_whole(parts, bulletin)
   }
+
+  claim every bulletin: Header {
+    result.incomplete.has(bulletin) == arrived_partly(parts, bulletin)
+  }
+
+  claim every bulletin, arrived in result.incomplete { arrived.matches(parts, bulletin) }
 
   var complete = Set<Header>(), incomplete = Map<Header, Assembly>()
   groups = parts.group_by(received => received.header)
@@ -105,11 +142,18 @@ pub fn Arrivals.of(parts: [Part]) -> Arrivals {
       complete.has(bulletin) == (not _rest.has(bulletin) and arrived_whole(parts, bulletin))
     }
 
+    invariant every bulletin: Header {
+      incomplete.has(bulletin) == (not _rest.has(bulletin) and arrived_partly(parts, bulletin))
+    }
+
+    invariant every bulletin, earlier in incomplete { earlier.matches(parts, bulletin) }
+
     arrived = Assembly.of(header.part_count, group)
     prove every received in group { received.header == header and parts.has(received) }
     prove every received in parts { received.header != header or group.has(received) }
     proof judged_by_own_parts(parts, header, group)
     prove arrived.is_complete() == arrived_whole(parts, header)
+    prove arrived.matches(parts, header)
     if arrived.is_complete() { complete.add(header) } else { incomplete[header] = arrived }
   }
 
@@ -135,8 +179,44 @@ pub fn Arrivals.is_superseded(self, bulletin: Header) -> Bool {
 // Returns the incomplete bulletins that still matter, oldest first. One that has expired is among
 // them, since a closure in its missing parts would hold back an older opening.
 pub fn Arrivals.awaited(self) -> List<(Header, Assembly)> {
+  claim every pair in result {
+    @incomplete.has(pair.0)
+      and identical(pair.1, @incomplete[pair.0])
+      and not @is_superseded(pair.0)
+  }
+
+  claim every header, _ in @incomplete {
+    @is_superseded(header) or any pair in result { pair.0 == header }
+  }
+
+  claim result.all_distinct(pair => pair.0)
+  claim every at in 1..result.size { result[at - 1].0.sequence <= result[at].0.sequence }
+
   @incomplete
     .filter((header, _) => not @is_superseded(header))
     .into_list()
     .sorted_by(((header, _)) => header)
+}
+
+// The receiver is told of every bulletin that has partly arrived and isn't superseded, and no
+// other.
+pub proof fn right_bulletins_are_awaited(parts: [Part], bulletin: Header) {
+  claim (any pair in Arrivals.of(parts).awaited() { pair.0 == bulletin })
+    == (arrived_partly(parts, bulletin) and not newer_arrived_whole(parts, bulletin))
+}
+
+// The receiver asks for every part of those that's missing, and for none that has arrived.
+pub proof fn right_parts_are_asked_for(parts: [Part], number: Positive) {
+  claim every (bulletin, arrived) in Arrivals.of(parts).awaited() {
+    covers(arrived.gaps(), number)
+        == (number <= bulletin.part_count and not has_part(parts, bulletin, number))
+      and arrived.has_conflict == not parts_agree(parts, bulletin)
+  }
+}
+
+// No warning lacks a reason.
+pub proof fn awaited_for_a_reason(parts: [Part]) {
+  claim every (_, arrived) in Arrivals.of(parts).awaited() {
+    arrived.has_conflict or arrived.gaps().size > 0
+  }
 }

@@ -22,6 +22,10 @@ pub spec fn arrived_whole(parts: [Part], bulletin: Header) -> Bool {
     and every number in 1..=bulletin.part_count { has_part(parts, bulletin, number) }
 }
 
+pub spec fn arrived_partly(parts: [Part], bulletin: Header) -> Bool {
+  not arrived_whole(parts, bulletin) and any received in parts { received.header == bulletin }
+}
+
 pub spec fn newer_arrived_whole(parts: [Part], bulletin: Header) -> Bool {
   any newer in parts {
     newer.header.sequence > bulletin.sequence and arrived_whole(parts, newer.header)
