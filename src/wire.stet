@@ -1,6 +1,9 @@
 // A part, and the line that it travels as. FORMAT.md specifies both.
+part proofs/wire
+
 import crc
 import time
+import ./layout { entry_field, expiry_field, has_right_checksum, hex_field, is_valid_line_for }
 import ./runs { Entry, RunName }
 
 pub const max_line_size = 160
@@ -24,10 +27,15 @@ fn is_writable(moment: Moment) -> Bool {
   moment.micros() % 1_000_000 == 0 and time.min_millis <= moment.ms() <= time.max_millis
 }
 
-pub fn expiry_text(expires: Expiry) -> Text { time.Timestamp.of(expires).format_fixed(0) }
+pub fn expiry_text(expires: Expiry) -> Text {
+  claim result == expiry_field(expires)
+
+  time.Timestamp.of(expires).format_fixed(0)
+}
 
 fn hex_text(value: u32) -> Text {
   claim result.size == 8
+  claim result == hex_field(value)
 
   value.hex(8)
 }
@@ -37,6 +45,7 @@ fn checksum(text: Str) -> Text { hex_text(crc.crc32(0, text)) }
 // Each entry brings the space that goes before it.
 fn entries_text(entries: [Entry]) -> Text {
   claim result.size == total_size(entries)
+  claim result == spaced(entries)
 
   var text = ""
   for entry in entries {
@@ -94,10 +103,13 @@ pub fn room_for_entries(sequence: Sequence, max_parts: Positive) -> Int {
 pub fn Part.line(self) -> Text {
   claim result.size
     == frame_size(@header.sequence, @number, @header.part_count) + total_size(@entries)
+  claim layout.spells(result, self)
 
   Header { sequence, part_count, expires, tag } = @header
   head = "{version} {sequence} {@number}/{part_count} {expiry_text(expires)} {hex_text(tag)}"
   body = head + entries_text(@entries)
+  prove head == head_of(@header, @number)
+  proof body_spells_part(self)
   "{body} {checksum(body)}"
 }
 
@@ -109,24 +121,26 @@ pub table Rejection | message: LogLine {
   bad_entry         | "an entry is malformed or missing"
 }
 
-spec fn has_right_checksum(line: [u8]) -> Bool {
-  line.size >= 9 and line[line.size - 8..] == hex_text(crc.crc32_of(0, line[..line.size - 9]))
-}
-
 // Returns the text that the line's checksum covers, if the checksum is right.
 fn verified_body(line: [u8]) -> Str? {
-  claim if result is not none { has_right_checksum(line) }
+  claim (result is not none) == (is_utf8(line) and has_right_checksum(line))
+  claim if result is some(text) { text == line[..line.size - 9] }
 
   (body, stated) = (try line.utf8()).cut_last(' ')
   if try stated == checksum(body) { body } else { none }
 }
 
 fn parse_expiry(field: Str) -> Expiry? {
+  claim every meant: Expiry { (result == some(meant)) == (field == expiry_field(meant)) }
+
+  proof any_expiry_reads_back(field)
   expires = try Expiry.of(try time.parse(field))
   if expiry_text(expires) == field { expires } else { none }
 }
 
 fn parse_tag(field: Str) -> u32? {
+  claim every meant: u32 { (result == some(meant)) == (field == hex_field(meant)) }
+
   tag = try u32.of(try field.parse_digits(16))
   if hex_text(tag) == field { tag } else { none }
 }
@@ -135,6 +149,10 @@ fn parse_positive(field: Str) -> Positive? { Positive.of(try field.parse_digits(
 
 // Returns the header, and the part's number.
 fn parse_header(fields: [Str]) -> (Header, Positive)? {
+  claim every meant: (Header, Positive) {
+    (result == some(meant)) == layout.spell_header(fields, meant.0, meant.1)
+  }
+
   [sequence, position, expires, tag] = fields else return none
   (number, part_count) = position.cut('/')
   header = Header {
@@ -148,6 +166,8 @@ fn parse_header(fields: [Str]) -> (Header, Positive)? {
 }
 
 fn parse_entry(field: Str) -> Entry? {
+  claim every meant: Entry { (result == some(meant)) == (field == entry_field(meant)) }
+
   if field.strip_prefix("-") is some(name) {
     return Entry { state: :closed, run: try RunName.of(name) }
   }
@@ -158,8 +178,14 @@ fn parse_entry(field: Str) -> Entry? {
 pub fn Part.parse(line: [u8]) -> Part {
   // No line can crash the reader, and so keep it from the parts that follow.
   claim never panics
-  claim if succeeds { line.size <= 160 and has_right_checksum(line) }
 
+  // Just the valid lines are accepted, and each is read as the part that it spells.
+  claim if succeeds { is_valid_line_for(line, result) }
+  claim every meant: Part {
+    if is_valid_line_for(line, meant) { succeeds and result == meant }
+  }
+
+  proof any_part_is_utf8(line)
   if line.size > max_line_size { fail Rejection.too_long }
   body = verified_body(line) else fail Rejection.bad_checksum
   fields = body.split(' ').list()
@@ -172,4 +198,10 @@ pub fn Part.parse(line: [u8]) -> Part {
   entries = fields[5..].map(field => parse_entry(field) else fail Rejection.bad_entry)
   if entries.is_empty() { fail Rejection.bad_entry }
   Part { header, number, entries }
+}
+
+// No closure is read as an opening, and no entry is dropped, added or renamed on the way.
+pub proof fn line_reads_back(sent: Part) {
+  require sent.entries.size > 0
+  claim if sent.line().size <= 160 { Part.parse(sent.line()) == sent }
 }

@@ -1,0 +1,138 @@
+part of wire
+
+// The line that the writer joins together splits into the right fields.
+
+spec fn spaced(entries: [Entry]) -> [u8] {
+  last = entries.last() else return []
+  spaced(entries[..entries.size - 1]) + [' '] + entry_field(last)
+}
+
+proof fn each_entry_is_a_field(head: [u8], entries: [Entry]) {
+  claim (head + spaced(entries)).parts(' ').size == head.parts(' ').size + entries.size
+  claim every at, field in head.parts(' ') { (head + spaced(entries)).parts(' ')[at] == field }
+  claim every at, entry in entries {
+    (head + spaced(entries)).parts(' ')[head.parts(' ').size + at] == entry_field(entry)
+  }
+
+  if entries.last() is some(last) {
+    before = entries[..entries.size - 1]
+    each_entry_is_a_field(head, before)
+    prove head + spaced(entries) == head + spaced(before) + [' '] + entry_field(last)
+    parts_join(head + spaced(before), ' ', entry_field(last))
+  }
+}
+
+spec fn head_of(header: Header, number: Positive) -> [u8] {
+  "PS1".bytes
+    + [' ']
+    + decimal(header.sequence)
+    + [' ']
+    + (decimal(number) + ['/'] + decimal(header.part_count))
+    + [' ']
+    + expiry_field(header.expires)
+    + [' ']
+    + hex_field(header.tag)
+}
+
+proof fn head_has_five_fields(header: Header, number: Positive) {
+  spec fields = head_of(header, number).parts(' ')
+  claim fields.size == 5
+    and fields[0] == "PS1"
+    and layout.spell_header(fields[1..5], header, number)
+
+  sequence = decimal(header.sequence)
+  position = decimal(number) + ['/'] + decimal(header.part_count)
+  five_fields("PS1", sequence, position, expiry_field(header.expires), hex_field(header.tag))
+  number_reads_back(header.sequence, 0)
+  number_reads_back(number, 0)
+  number_reads_back(header.part_count, 0)
+  cut_join(decimal(number), '/', decimal(header.part_count))
+}
+
+proof fn five_fields(a: [u8], b: [u8], c: [u8], d: [u8], e: [u8]) {
+  require not (a.has(' ') or b.has(' ') or c.has(' ') or d.has(' ') or e.has(' '))
+  claim (a + [' '] + b + [' '] + c + [' '] + d + [' '] + e).parts(' ') == [a, b, c, d, e]
+
+  parts_join(a, ' ', b)
+  parts_join(a + [' '] + b, ' ', c)
+  parts_join(a + [' '] + b + [' '] + c, ' ', d)
+  parts_join(a + [' '] + b + [' '] + c + [' '] + d, ' ', e)
+}
+
+proof fn body_spells_part(sent: Part) {
+  claim layout.spell_part(
+    (head_of(sent.header, sent.number) + spaced(sent.entries)).parts(' '),
+    sent,
+  )
+
+  head = head_of(sent.header, sent.number)
+  head_has_five_fields(sent.header, sent.number)
+  each_entry_is_a_field(head, sent.entries)
+  prove (head + spaced(sent.entries)).parts(' ')[1..5] == head.parts(' ')[1..5]
+}
+
+// The reader's tests of the time and of UTF-8 turn away no valid line.
+
+proof fn expiry_reads_back(expires: Expiry) {
+  claim time.is_valid_timestamp(expiry_field(expires))
+  claim time.parsed_timestamp(expiry_field(expires)) is some((seconds, 0, _))
+    and seconds * 1_000_000 == expires.micros()
+
+  time.timestamp_round_trip(time.seconds_and_nanos(expires).0, [], 0)
+}
+
+proof fn ascii_by_fields(text: [u8], separator: u8) {
+  require separator < 128
+  require every field in text.parts(separator) {
+    every c in field { c < 128 }
+  }
+
+  decreases text.size
+  claim every c in text { c < 128 }
+
+  end = text.find_or_end(separator)
+  prove text.parts(separator)[0] == text[..end]
+  if end < text.size {
+    prove text[end + 1..].parts(separator) == text.parts(separator)[1..]
+    ascii_by_fields(text[end + 1..], separator)
+  }
+}
+
+proof fn line_is_ascii(line: [u8], meant: Part) {
+  require layout.spells(line, meant)
+  claim every c in line { c < 128 }
+  claim is_utf8(line)
+
+  fields = line[..line.size - 9].parts(' ')
+  prove every c in fields[1] { c < 128 }
+  cut_is(fields[2], '/')
+  prove every c in fields[2] { c < 128 }
+  prove every c in fields[3] { c < 128 }
+  prove every at in 5..fields.size { fields[at] == entry_field(meant.entries[at - 5]) }
+  prove every at in 5..fields.size {
+    every c in fields[at] { c < 128 }
+  }
+
+  ascii_by_fields(line[..line.size - 9], ' ')
+  utf8_ascii(line)
+}
+
+proof fn any_expiry_reads_back(field: [u8]) {
+  claim every meant: Expiry {
+    if field == expiry_field(meant) {
+      time.is_valid_timestamp(field)
+        and time.parsed_timestamp(field) is some((seconds, 0, _))
+        and seconds * 1_000_000 == meant.micros()
+    }
+  } by {
+    expiry_reads_back(meant)
+  }
+}
+
+proof fn any_part_is_utf8(line: [u8]) {
+  claim every meant: Part {
+    if layout.spells(line, meant) { is_utf8(line) }
+  } by {
+    line_is_ascii(line, meant)
+  }
+}
