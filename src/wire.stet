@@ -205,3 +205,43 @@ pub proof fn line_reads_back(sent: Part) {
   require sent.entries.size > 0
   claim if sent.line().size <= 160 { Part.parse(sent.line()) == sent }
 }
+
+// Changing any one byte of a valid line gets it rejected.
+pub proof fn changed_byte_is_caught(line: [u8], damaged: [u8], at: Size, byte: u8) {
+  require at < line.size, byte != line[at], damaged == line.with_item_at(at, byte)
+  claim if Part.parse(line) succeeds { Part.parse(damaged) fails _ }
+
+  if at < line.size - 9 {
+    prove damaged[..line.size - 9] == line[..line.size - 9].with_item_at(at, byte)
+    prove damaged[line.size - 8..] == line[line.size - 8..]
+    crc.crc32_shows_change(0, line[..line.size - 9], at, byte)
+    hex_fields_differ(
+      crc.crc32_of(0, line[..line.size - 9]),
+      crc.crc32_of(0, damaged[..line.size - 9]),
+    )
+  } else if line.size >= 9 {
+    prove damaged[..line.size - 9] == line[..line.size - 9]
+  }
+}
+
+// A valid line with anything run on to its end is rejected, even if a checksum happens to match.
+pub proof fn run_on_line_is_caught(line: [u8], longer: [u8]) {
+  require longer.size > line.size, longer[..line.size] == line
+  claim if Part.parse(line) succeeds { Part.parse(longer) fails _ }
+
+  prove every a: Part {
+    every b: Part {
+      not (is_valid_line_for(line, a) and is_valid_line_for(longer, b))
+    }
+  } by {
+    no_line_starts_another(line, a, longer, b)
+  }
+}
+
+// So is one whose end is lost.
+pub proof fn lost_end_is_caught(line: [u8], size: Size) {
+  require size < line.size
+  claim if Part.parse(line) succeeds { Part.parse(line[..size]) fails _ }
+
+  run_on_line_is_caught(line[..size], line)
+}

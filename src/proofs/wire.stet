@@ -1,5 +1,7 @@
 part of wire
 
+import codec
+
 // The line that the writer joins together splits into the right fields.
 
 spec fn spaced(entries: [Entry]) -> [u8] {
@@ -134,5 +136,31 @@ proof fn any_part_is_utf8(line: [u8]) {
     if layout.spells(line, meant) { is_utf8(line) }
   } by {
     line_is_ascii(line, meant)
+  }
+}
+
+// Some damage is always caught.
+
+proof fn hex_fields_differ(a: u32, b: u32) {
+  claim (hex_field(a) == hex_field(b)) == (a == b)
+
+  codec.hex_round_trip(big_endian_bytes(Int(a), 4))
+  codec.hex_round_trip(big_endian_bytes(Int(b), 4))
+}
+
+// The shorter line's checksum would stand where the longer has an entry, and it has no sign.
+proof fn no_line_starts_another(line: [u8], a: Part, longer: [u8], b: Part) {
+  require longer.size > line.size, longer[..line.size] == line
+  claim not (is_valid_line_for(line, a) and is_valid_line_for(longer, b))
+
+  if is_valid_line_for(line, a) and is_valid_line_for(longer, b) {
+    prove line[line.size - 8..][0] is '0'..='9' | 'a'..='f'
+    prove longer[line.size - 8] is '0'..='9' | 'a'..='f'
+    body = line[..line.size - 9]
+    rest = longer[line.size - 8..longer.size - 9]
+    prove longer[..longer.size - 9] == body + [' '] + rest
+    parts_join(body, ' ', rest)
+    prove rest.parts(' ')[0] == entry_field(b.entries[a.entries.size])
+    prove rest[0] is '+' | '-'
   }
 }
