@@ -1,5 +1,8 @@
 // Reads a bulletin as a patroller writes it, with a line such as "closed North Face" for each run.
+part proofs/listing
+
 import ./runs { Entry, RunName, State }
+import ./wording { gives_state, is_valid_name, means, run_named }
 
 pub table Mistake | message: LogLine {
   bad_state       | "expected open or closed, and then a run's name"
@@ -9,16 +12,53 @@ pub table Mistake | message: LogLine {
 
 pub data BadLine { line_number: Int, mistake: Mistake }
 
+spec fn has_state(line: [u8]) -> Bool { gives_state(line, :open) or gives_state(line, :closed) }
+
 fn parse_entry(line: Str) -> Entry {
+  claim if succeeds { means(line, result) }
+  claim (fails :bad_state) == not has_state(line)
+  claim (fails :bad_name) == (has_state(line) and not is_valid_name(run_named(line)))
+  claim never fails :repeated_run
+
+  proof first_word_starts_line(line)
   word = line.words().first() else fail Mistake.bad_state
   state = State.from_name(word.lower_ascii()) else fail Mistake.bad_state
   run = runs.normalize_name(line.trim().trim_prefix(word)) else fail Mistake.bad_name
   Entry { state, run }
 }
 
+// The line that's blamed really has that mistake.
+spec fn is_fair(blamed: BadLine, lines: [Str]) -> Bool {
+  line = lines.get(blamed.line_number - 1) else return false
+  not line.is_blank() and match blamed.mistake {
+    :bad_state => not has_state(line)
+    :bad_name => not is_valid_name(run_named(line))
+    :repeated_run => any earlier in lines[..blamed.line_number - 1] {
+      not earlier.is_blank() and run_named(earlier) == run_named(line)
+    }
+  }
+}
+
+spec fn has_entry_for_each(entries: [Entry], lines: [Str]) -> Bool {
+  written = lines.filter(line => not line.is_blank())
+  entries.size == written.size and every at, entry in entries { means(written[at], entry) }
+}
+
 pub fn parse(text: Str) -> List<Entry> {
+  claim if succeeds { has_entry_for_each(result, text.lines()) }
+  claim if succeeds { result.all_distinct(entry => entry.run) }
+  claim if fails blamed { is_fair(blamed, text.lines()) }
+
   var entries = List<Entry>(), listed = Set<RunName>()
-  for index, line in text.lines() {
+  lines = text.lines()
+  for index, line in lines {
+    invariant has_entry_for_each(entries, lines[..index])
+    invariant entries.all_distinct(it => it.run)
+    invariant every it in entries { listed.has(it.run) }
+    invariant every run in listed {
+      any earlier in lines[..index] { not earlier.is_blank() and run == run_named(earlier) }
+    }
+
     if line.is_blank() { continue }
     line_number = index + 1
     entry = parse_entry(line) catch mistake { fail BadLine { line_number, mistake } }

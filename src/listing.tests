@@ -1,3 +1,5 @@
+import random { Rng }
+
 test "each line is a state and a name, in any case and with any spacing" {
   expect parse("open Bunny Hill\r\n\n  CLOSED\tNorth  - Face 2 \nopen open") == [
     Entry { state: :open, run: "bunny-hill" },
@@ -24,5 +26,47 @@ test "a run can't be listed twice, however it's spelled" {
   expect parse("closed North Face\n{state} north-face") fails BadLine {
     line_number: 2,
     mistake: :repeated_run,
+  }
+}
+
+fn pick(choices: [Str], edit rng: Rng) -> Text { choices[rng.below(choices.size)] }
+
+// Writes the words in any case, with any of the breaks before, between and after them.
+fn typed(words: [Text], breaks: [Str], edit rng: Rng) -> Text {
+  var text = ""
+  for word in words {
+    text += pick(breaks, edit rng)
+    for letter in word.chars {
+      text += pick(["{letter}", "{letter}".upper_ascii()], edit rng)
+    }
+  }
+
+  if rng.chance(0.5) { text + pick(breaks, edit rng) } else { text }
+}
+
+test "however a list is typed, it gives the entries that were meant" (states: [State], seed: u64) {
+  var rng = random.new(seed), meant = List<Entry>(), text = pick(["", "\u{feff}"], edit rng)
+  for index, state in states {
+    var words: List<Text> = ["{index}"]
+    for _ in 0..rng.below(4) {
+      words.push(pick(["open", "closed", "a", "zig9", "jump"], edit rng))
+    }
+
+    rng.shuffle(edit words)
+    meant.push(Entry { state, run: words.join("-") })
+
+    text += typed([state.name], ["", " ", "\t "], edit rng) + pick([" ", "\t"], edit rng)
+    text += typed(words, [" ", "-", "\t", "  ", " - ", "--"], edit rng)
+    text += pick(["\n", "\r\n", "\n\n", "\n \t\r\n"], edit rng)
+  }
+
+  expect parse(text) == meant and parse(text.trim_end()) == meant
+}
+
+test "a line break that isn't LF or CR LF can't hide a closure in an open run's name" {
+  line_break = each("\r", "\u{b}", "\u{c}", "\u{85}", "\u{2028}")
+  expect parse("open bowl{line_break}closed ridge") fails BadLine {
+    line_number: 1,
+    mistake: :bad_name,
   }
 }

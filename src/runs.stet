@@ -1,4 +1,7 @@
 // Run names, and what a bulletin says about a run.
+part proofs/runs
+
+import ./wording { is_valid_name, is_word_break, spelling }
 
 // This is short enough that an entry fits in a part beside the longest header.
 pub const max_name_size = 40
@@ -15,6 +18,10 @@ const word_breaks = ascii_set(" \t-")
 
 // Turns a name as a patroller writes it, such as "North Face", into "north-face".
 pub fn normalize_name(written: Str) -> RunName? {
-  words = written.split_in(word_breaks).filter(word => not word.is_empty())
-  RunName.of(words.join("-").lower_ascii())
+  claim (result is not none) == is_valid_name(spelling(written))
+  claim if result is some(name) { name == spelling(written) }
+
+  proof words_give_spelling(written)
+  words = written.bytes.split_where(byte => word_breaks.has(byte)).filter(word => word.size > 0)
+  RunName.of(try words.join("-").lower_ascii().into_text())
 }
