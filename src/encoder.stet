@@ -1,10 +1,19 @@
 // Splits a bulletin into parts that fit the link.
+import ./board
+import ./rules
 import ./runs { Entry }
 import ./wire { Expiry, Header, Part, Sequence }
+
+spec fn has_closures_first(entries: [Entry]) -> Bool {
+  every at in 1..entries.size {
+    entries[at - 1].state == :closed or entries[at].state == :open
+  }
+}
 
 // Closures are sent first, so that they've gone out if the link drops partway through.
 fn closures_first(entries: [Entry]) -> List<Entry> {
   claim is_permutation(result, entries)
+  claim has_closures_first(result)
 
   entries.filter(entry => entry.state == :closed) + entries.filter(entry => entry.state == :open)
 }
@@ -38,6 +47,7 @@ pub fn split(sequence: Sequence, expires: Expiry, entries: [Entry]) -> List<Part
 
   // Every entry goes out once, whole, in one part.
   claim is_permutation(result.flat_map(sent => sent.entries), entries)
+  claim has_closures_first(result.flat_map(sent => sent.entries))
 
   // The parts are numbered from 1, and all carry the same, true header.
   claim every index, sent in result {
@@ -56,4 +66,44 @@ pub fn split(sequence: Sequence, expires: Expiry, entries: [Entry]) -> List<Part
     List.filled_by(groups.size, index => Part { header, number: index + 1, entries: groups[index] })
   proof flat_map_same(parts, sent => sent.entries, groups, group => group)
   parts
+}
+
+// The reader accepts every line that the encoder makes, and gets the same part.
+pub proof fn parts_read_back(sequence: Sequence, expires: Expiry, entries: [Entry]) {
+  require not entries.is_empty()
+  claim every sent in split(sequence, expires, entries) { Part.parse(sent.line()) == sent }
+}
+
+// If all of a bulletin arrives and nothing else does, each run is shown as the patrol listed it.
+pub proof fn whole_bulletin_is_shown(
+  sequence: Sequence,
+  expires: Expiry,
+  entries: [Entry],
+  entry: Entry,
+  now: Moment,
+) {
+  require entries.has(entry), entries.all_distinct(it => it.run), now < expires
+
+  spec parts = split(sequence, expires, entries)
+  claim any row in board.rows(parts, now) {
+    row.run == entry.run
+      and row.status == if entry.state == :open { board.Status.open } else { :closed }
+  }
+
+  header = parts[0].header
+  prove every number in 1..=parts.size {
+    parts[number - 1].number == number and rules.has_part(parts, header, number)
+  }
+
+  prove rules.arrived_whole(parts, header) and rules.in_force(parts, header, now)
+  prove every sent in parts {
+    every it in sent.entries { entries.has(it) }
+  }
+
+  prove rules.bulletin_says(parts, header, entry.state, entry.run)
+  prove if entry.state == :open {
+    rules.may_be_open(parts, entry.run, now)
+  } else {
+    rules.must_be_closed(parts, entry.run, now)
+  }
 }
