@@ -6,6 +6,7 @@ import system
 import ./assembly { Arrivals }
 import ./board
 import ./encoder
+import ./inbox { Inbox }
 import ./listing
 import ./report
 import ./wire { Part }
@@ -60,20 +61,18 @@ fn encode(input: Path?, options: EncodeOptions) -> u8 {
 data Received { parts: List<Part>, has_rejects: Bool }
 
 fn receive(input: Path?) -> Received {
-  var parts = Set<Part>(), has_rejects = false, line_number = 0
+  var received = Inbox.new(), has_rejects = false, line_number = 0
 
   // Lines have no limit here, since an overlong one mustn't hide the closures that follow it.
   io.reader_or_stdin(input).each_line(line => {
     line_number += 1
-    if line.trim().is_empty() { return }
-    parts.put(Part.parse(line.trim()) catch rejection {
+    received.add(line) catch rejection {
       Log.line("piste: line {line_number} is rejected: {rejection.message}")
       has_rejects = true
-      return
-    })
+    }
   })
 
-  Received { parts: parts.into_list(), has_rejects }
+  Received { parts: received.into_parts(), has_rejects }
 }
 
 fn show_status(input: Path?, options: StatusOptions) -> u8 {
