@@ -87,7 +87,6 @@ pub fn Assembly.gaps(self) -> List<Gap> {
   for at, number in numbers {
     invariant previous == if at == 0 { 0 } else { numbers[at - 1] }
     invariant every gap in gaps { 1 <= gap.first <= gap.last < previous }
-    invariant every index in 1..gaps.size { gaps[index - 1].last + 1 < gaps[index].first }
     invariant every other: Positive {
       covers(gaps, other) == (other <= previous and not numbers.has(other))
     }

@@ -52,8 +52,8 @@ pub fn parse(text: Str) -> List<Entry> {
   var entries = List<Entry>(), listed = Set<RunName>()
   lines = text.lines()
   for index, line in lines {
+    // Each line so far has become one entry, and `listed` has just their runs.
     invariant has_entry_for_each(entries, lines[..index])
-    invariant entries.all_distinct(it => it.run)
     invariant every it in entries { listed.has(it.run) }
     invariant every run in listed {
       any earlier in lines[..index] { not earlier.is_blank() and run == run_named(earlier) }

@@ -212,15 +212,11 @@ pub proof fn changed_byte_is_caught(line: [u8], damaged: [u8], at: Size, byte: u
   claim if Part.parse(line) succeeds { Part.parse(damaged) fails _ }
 
   if at < line.size - 9 {
-    prove damaged[..line.size - 9] == line[..line.size - 9].with_item_at(at, byte)
-    prove damaged[line.size - 8..] == line[line.size - 8..]
     crc.crc32_shows_change(0, line[..line.size - 9], at, byte)
     hex_fields_differ(
       crc.crc32_of(0, line[..line.size - 9]),
       crc.crc32_of(0, damaged[..line.size - 9]),
     )
-  } else if line.size >= 9 {
-    prove damaged[..line.size - 9] == line[..line.size - 9]
   }
 }
 

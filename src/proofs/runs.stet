@@ -44,12 +44,6 @@ proof fn hyphenated_grows(words: [[u8]], last: [u8]) {
   spec before = hyphenated(words)
   claim hyphenated(words + [last])
     == if last.size > 0 and before.size > 0 { before + ['-'] + last } else { before + last }
-
-  kept = words.filter(word => word.size > 0)
-  prove (words + [last]).filter(word => word.size > 0)
-    == if last.size > 0 { kept + [last] } else { kept }
-  prove kept.size == 0 or kept[kept.size - 1].size > 0
-  prove (before.size > 0) == (kept.size > 0)
 }
 
 proof fn words_give_spelling(written: [u8]) {

@@ -19,7 +19,6 @@ proof fn each_entry_is_a_field(head: [u8], entries: [Entry]) {
   if entries.last() is some(last) {
     before = entries[..entries.size - 1]
     each_entry_is_a_field(head, before)
-    prove head + spaced(entries) == head + spaced(before) + [' '] + entry_field(last)
     parts_join(head + spaced(before), ' ', entry_field(last))
   }
 }
@@ -54,11 +53,6 @@ proof fn head_has_five_fields(header: Header, number: Positive) {
 proof fn five_fields(a: [u8], b: [u8], c: [u8], d: [u8], e: [u8]) {
   require not (a.has(' ') or b.has(' ') or c.has(' ') or d.has(' ') or e.has(' '))
   claim (a + [' '] + b + [' '] + c + [' '] + d + [' '] + e).parts(' ') == [a, b, c, d, e]
-
-  parts_join(a, ' ', b)
-  parts_join(a + [' '] + b, ' ', c)
-  parts_join(a + [' '] + b + [' '] + c, ' ', d)
-  parts_join(a + [' '] + b + [' '] + c + [' '] + d, ' ', e)
 }
 
 proof fn body_spells_part(sent: Part) {
@@ -70,7 +64,6 @@ proof fn body_spells_part(sent: Part) {
   head = head_of(sent.header, sent.number)
   head_has_five_fields(sent.header, sent.number)
   each_entry_is_a_field(head, sent.entries)
-  prove (head + spaced(sent.entries)).parts(' ')[1..5] == head.parts(' ')[1..5]
 }
 
 // The reader's tests of the time and of UTF-8 turn away no valid line.
@@ -93,11 +86,7 @@ proof fn ascii_by_fields(text: [u8], separator: u8) {
   claim every c in text { c < 128 }
 
   end = text.find_or_end(separator)
-  prove text.parts(separator)[0] == text[..end]
-  if end < text.size {
-    prove text[end + 1..].parts(separator) == text.parts(separator)[1..]
-    ascii_by_fields(text[end + 1..], separator)
-  }
+  if end < text.size { ascii_by_fields(text[end + 1..], separator) }
 }
 
 proof fn line_is_ascii(line: [u8], meant: Part) {
@@ -105,18 +94,7 @@ proof fn line_is_ascii(line: [u8], meant: Part) {
   claim every c in line { c < 128 }
   claim is_utf8(line)
 
-  fields = line[..line.size - 9].parts(' ')
-  prove every c in fields[1] { c < 128 }
-  cut_is(fields[2], '/')
-  prove every c in fields[2] { c < 128 }
-  prove every c in fields[3] { c < 128 }
-  prove every at in 5..fields.size { fields[at] == entry_field(meant.entries[at - 5]) }
-  prove every at in 5..fields.size {
-    every c in fields[at] { c < 128 }
-  }
-
   ascii_by_fields(line[..line.size - 9], ' ')
-  utf8_ascii(line)
 }
 
 proof fn any_expiry_reads_back(field: [u8]) {
@@ -144,6 +122,7 @@ proof fn any_part_is_utf8(line: [u8]) {
 proof fn hex_fields_differ(a: u32, b: u32) {
   claim (hex_field(a) == hex_field(b)) == (a == b)
 
+  // Each field decodes to its own number.
   codec.hex_round_trip(big_endian_bytes(Int(a), 4))
   codec.hex_round_trip(big_endian_bytes(Int(b), 4))
 }
@@ -154,13 +133,8 @@ proof fn no_line_starts_another(line: [u8], a: Part, longer: [u8], b: Part) {
   claim not (is_valid_line_for(line, a) and is_valid_line_for(longer, b))
 
   if is_valid_line_for(line, a) and is_valid_line_for(longer, b) {
-    prove line[line.size - 8..][0] is '0'..='9' | 'a'..='f'
-    prove longer[line.size - 8] is '0'..='9' | 'a'..='f'
     body = line[..line.size - 9]
     rest = longer[line.size - 8..longer.size - 9]
-    prove longer[..longer.size - 9] == body + [' '] + rest
     parts_join(body, ' ', rest)
-    prove rest.parts(' ')[0] == entry_field(b.entries[a.entries.size])
-    prove rest[0] is '+' | '-'
   }
 }
