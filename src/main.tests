@@ -141,11 +141,23 @@ test "status says why a run is unknown" with scenarios {
   })
 }
 
+test "a bulletin holds until the instant that it expires" with scenarios {
+  with_tool(() => {
+    input = morning_1 + morning_2
+    expect run_command("status --at 2027-01-06T15:59:59.999999Z", input).stdout == morning_board
+    for at in ["2027-01-06T16:00:00Z", "2027-01-06T09:00:00-07:00", "9999-12-31T23:59:59Z"] {
+      expect run_command("status --at {at}", input).stdout.count(" unknown  bulletin 42 expired ")
+        == 9
+    }
+  })
+}
+
 test "two bulletins sent under one number don't complete each other" with scenarios {
   with_tool(() => {
     rival = encoded(42, "16:00", morning_runs.replace("Ridge", "Gully")).lines()[1].trim()
     outcome = status_at("09:00", morning_1 + rival)
     expect outcome.exit_code == 0 and outcome.stdout.count(" unknown ") == 7
+    expect status_at("09:00", "{rival}\n{morning_1}") == outcome
   })
 }
 
@@ -250,6 +262,12 @@ fn check_day(seed: u64) -> CommandResult {
   // Bulletins that share a number are warned of in the order of their tags, which the model lacks.
   expect messages[expected.rejected_lines.size..].sorted().join("\n")
     == expected.warnings.sorted().join("\n")
+
+  // The lines in the opposite order give the same board, and the same warnings in the same order.
+  again = run_command("status --at {time_at(hour)}", input.split('\n').list().reversed().join("\n"))
+  expect again.stdout == outcome.stdout
+  expect again.stderr.lines().last_items(expected.warnings.size)
+    == messages.last_items(expected.warnings.size)
   outcome
 }
 

@@ -29,6 +29,11 @@ if [ -w /dev/full ]; then
   encode 1 16:00 < runs.txt > /dev/full 2> err || code=$?
   [ "$code" = 3 ]
   expect_text err 'the output is incomplete'
+
+  # Lost output matters more than a rejected line.
+  code=0
+  { cat out; echo noise; } | "$PROGRAM" status --at 2027-01-06T09:00:00Z > /dev/full 2> err || code=$?
+  [ "$code" = 3 ]
 fi
 
 expect_exit 0 "$PROGRAM" --help
