@@ -1,5 +1,6 @@
 // Splits a bulletin into parts that fit the link.
 import ./board
+import ./layout
 import ./rules
 import ./runs { Entry }
 import ./wire { Expiry, Header, Part, Sequence }
@@ -57,6 +58,8 @@ pub fn split(sequence: Sequence, expires: Expiry, entries: [Entry]) -> List<Part
         == Header { sequence, part_count: result.size, expires, tag: result[0].header.tag }
   }
 
+  claim result[0].header.tag == layout.tag_for(result.flat_map(sent => sent.entries))
+
   ordered = closures_first(entries)
 
   // The count of parts isn't known until they're packed, but it's at most the count of entries.
@@ -72,6 +75,17 @@ pub fn split(sequence: Sequence, expires: Expiry, entries: [Entry]) -> List<Part
 pub proof fn parts_read_back(sequence: Sequence, expires: Expiry, entries: [Entry]) {
   require not entries.is_empty()
   claim every sent in split(sequence, expires, entries) { Part.parse(sent.line()) == sent }
+}
+
+proof fn parts_carry_just_the_entries(parts: [Part], entries: [Entry]) {
+  require is_permutation(parts.flat_map(sent => sent.entries), entries)
+  claim every sent in parts {
+    every entry in sent.entries { entries.has(entry) }
+  }
+
+  claim every entry in entries {
+    any sent in parts { sent.entries.has(entry) }
+  }
 }
 
 // If all of a bulletin arrives and nothing else does, each run is shown as the patrol listed it.
@@ -96,10 +110,7 @@ pub proof fn whole_bulletin_is_shown(
   }
 
   prove rules.arrived_whole(parts, header) and rules.in_force(parts, header, now)
-  prove every sent in parts {
-    every it in sent.entries { entries.has(it) }
-  }
-
+  parts_carry_just_the_entries(parts, entries)
   prove rules.bulletin_says(parts, header, entry.state, entry.run)
   prove if entry.state == :open {
     rules.may_be_open(parts, entry.run, now)

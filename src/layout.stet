@@ -29,6 +29,14 @@ pub spec fn entry_field(entry: Entry) -> [u8] {
   }
 }
 
+// The entries, each with the space before it.
+pub spec fn spaced(entries: [Entry]) -> [u8] {
+  last = entries.last() else return []
+  spaced(entries[..entries.size - 1]) + [' '] + entry_field(last)
+}
+
+pub spec fn tag_for(entries: [Entry]) -> u32 { crc.crc32_of(0, spaced(entries)) }
+
 // The fields are SEQUENCE, NUMBER/COUNT, EXPIRES and TAG.
 pub spec fn spell_header(fields: [[u8]], header: Header, number: Int) -> Bool {
   fields.size == 4

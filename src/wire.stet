@@ -3,7 +3,9 @@ part proofs/wire
 
 import crc
 import time
-import ./layout { entry_field, expiry_field, has_right_checksum, hex_field, is_valid_line_for }
+import ./layout {
+  entry_field, expiry_field, has_right_checksum, hex_field, is_valid_line_for, spaced,
+}
 import ./runs { Entry, RunName }
 
 pub const max_line_size = 160
@@ -61,7 +63,11 @@ fn entries_text(entries: [Entry]) -> Text {
 }
 
 // Returns the tag for a bulletin with these entries.
-pub fn tag_of(entries: [Entry]) -> u32 { crc.crc32(0, entries_text(entries)) }
+pub fn tag_of(entries: [Entry]) -> u32 {
+  claim result == layout.tag_for(entries)
+
+  crc.crc32(0, entries_text(entries))
+}
 
 // How many characters an entry takes in a line, with its space and its sign.
 pub fn entry_size(entry: Entry) -> Int { entry.run.size + 2 }

@@ -4,11 +4,6 @@ import codec
 
 // The line that the writer joins together splits into the right fields.
 
-spec fn spaced(entries: [Entry]) -> [u8] {
-  last = entries.last() else return []
-  spaced(entries[..entries.size - 1]) + [' '] + entry_field(last)
-}
-
 proof fn each_entry_is_a_field(head: [u8], entries: [Entry]) {
   claim (head + spaced(entries)).parts(' ').size == head.parts(' ').size + entries.size
   claim every at, field in head.parts(' ') { (head + spaced(entries)).parts(' ')[at] == field }
