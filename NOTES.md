@@ -13,6 +13,8 @@
 4. **Should an incomplete bulletin suspend older openings?** Taken as no, since the spec lets only a
    complete one supersede. So if the very part that closes a run is lost, the run stays open until
    the older bulletin expires. The reader warns that parts are missing.
+5. **If a line break is lost, are the parts on each side of it damaged?** Taken as yes. The line is
+   rejected whole and reported, so closures in both parts wait until they're sent again.
 
 ## Rules that must always hold
 
@@ -32,3 +34,10 @@
 - The encoder doesn't look at the clock, so it accepts an expiry time that has passed.
 - The encoder refuses a bulletin that has no runs, since it would wipe out every closure.
 - The encoder refuses a bulletin that lists a run twice, even with the same status.
+- When bulletins share a number, a row cites a closure before an opening, and then the one that
+  expires last. A bulletin that's both superseded and expired is called superseded.
+- A warning names a bulletin's missing parts even if it has expired, or two versions of another part
+  differ. There's no warning about a bulletin that's superseded.
+- The reader accepts leading zeros in a part's numbers, though the encoder writes none.
+- The reader takes a name as it's spelled in the part. The encoder never writes `north--face`, but
+  from another sender that would be a different run from `north-face`.

@@ -48,21 +48,43 @@ Both commands read standard input if there's no file, or it's `-`.
 
 ## What's proved
 
-- Given the valid parts, a run is closed exactly when a current part closes it. It's open exactly
-  when a current, complete bulletin opens it that is newer than all its closures. Every run that a
-  part names gets a status. src/rules.stet states these rules.
-- A run is never open if the last word on it was a closure, and never opens just because time has
-  passed. The order and the repeats of parts don't change whether it's open, closed or unknown.
-- A line is accepted only if it has at most 160 characters and its checksum is right, and no line
-  can crash the parser.
-- No part that the encoder makes is longer than 160 characters. Each entry that it's given goes into
-  exactly one part, and the parts are numbered from 1 and carry the true count.
+The rules are stated apart from the code, in src/wording.stet (the list of runs), src/layout.stet (a
+part's line) and src/rules.stet (reading parts).
+
+- **The list.** Each line that isn't blank becomes one entry, with its own state and the one spelling
+  of its name, and no run gets two. A line is blamed only for a mistake that it has.
+- **Encoding.** Each entry goes into exactly one part, closures first. No part is longer than 160
+  characters. The parts are numbered from 1, and carry the true sequence number, expiry, count and
+  tag.
+- **Lines.** Parts are written as FORMAT.md lays them out. The reader accepts just the lines that are
+  laid out so, and reads each as the part that it spells. So every part that the encoder makes reads
+  back the same. No line can crash the parser.
+- **Damage.** A rejected line adds no part and removes none. The parser rejects a valid line once any
+  one byte is changed, its end is lost, or anything is run on to its end, such as another part.
+  (White space around a line is dropped before that.)
+- **Statuses.** Given the valid parts, a run is closed exactly when a current part closes it. It's
+  open exactly when a current, complete bulletin opens it that is newer than all its closures. A run
+  is never open if the last word on it was a closure, and never opens just because time has passed.
+  If just one bulletin arrives, whole and unexpired, each of its runs has the status that was listed.
+- **Rows.** Each run that a part names gets one row, in order of name, and there are no others. An
+  open or closed row cites the latest bulletin that makes it so. An unknown row cites the last one to
+  name the run, with a reason that's true of it. The order and the repeats of parts change no row's
+  status, sequence number, expiry or reason.
+- **Missing parts.** The bulletins to warn of are just those that have partly arrived and aren't
+  superseded, each once. The parts found missing are just those that haven't arrived.
+
+The proofs stop at those steps. None covers src/main.stet, which joins them, or src/report.stet,
+which puts their answers into words.
 
 ## What's only tested
 
-- That a part's line follows FORMAT.md, including how its checksum is written in hex, and reads back
-  as the same part.
-- That damage gets a line rejected. The tests change, add and drop every single byte of a sample.
-- Reading the list of runs, and sending closures first.
-- The commands themselves: splitting the input into lines, printing the statuses with their
-  bulletins and reasons, the warnings and the exit codes. A script sends a bulletin of 200,000 runs.
+- The commands themselves: the options, splitting the received input into lines, handing each step's
+  answer to the next, the words of rows and warnings, and the exit codes. Drawn bulletins go through
+  `encode`, a link that loses, repeats, shuffles and damages lines, and `status`, whose output is
+  compared with a plain model's. A script sends a bulletin of 200,000 runs.
+- That other damage is rejected: bytes added or lost inside a line, a lost start, bursts of noise,
+  and the start of one part spliced to the end of another. A CRC-32 lets about one in four billion
+  random changes through, so this can't hold for all damage.
+- Which reason a rejected line is given, and the order of warnings about bulletins with one number.
+- That the names and years which a line may carry are those in FORMAT.md. The proofs about lines take
+  them from the program's own types.

@@ -33,6 +33,11 @@ test "any header reads back" (sequence: Sequence, a: Positive, b: Positive, at: 
   expect Part.parse(sent.line()) == sent
 }
 
+test "leading zeros don't change a number" {
+  padded = sample.cut_last(' ').0.replace("42 2/3", "042 02/003")
+  expect Part.parse(with_checksum(padded)) == sample_part()
+}
+
 test "any part reads back" (drawn: DrawnPart) {
   expect Part.parse(drawn.build().line()) == drawn.build()
 }
