@@ -41,6 +41,14 @@ test "encode reads a file or standard input, and prints a part on each line" wit
   })
 }
 
+test "encode reads lists that were joined, each with its byte-order mark" with scenarios {
+  with_tool(() => {
+    joined = "\u{feff}" + morning_runs.replace("closed Devils", "\u{feff}closed Devils")
+    expect run_command(encode_morning, input: joined)
+      == CommandResult { stdout: morning_1 + morning_2 }
+  })
+}
+
 test "encode prints no parts for a bulletin with a mistake" with scenarios {
   with_tool(() => {
     expect run_command(encode_morning, input: "open a\nshut b\n")
@@ -99,6 +107,24 @@ test "status reads parts that are shuffled, repeated and padded" with scenarios 
 
     scenarios.write_file("inbox.txt", input)
     expect run_command("status --at 2027-01-06T16:59:59+01:00 inbox.txt").stdout == morning_board
+  })
+}
+
+test "a closure counts wherever its file comes, though it starts with a byte-order mark"
+    with scenarios {
+  with_tool(() => {
+    opening = "\u{feff}" + encoded(1, "16:00", "open ridge")
+    closure = "\u{feff}" + encoded(2, "16:00", "closed ridge")
+    expect status_at("09:00", each(closure + opening, opening + closure))
+      == CommandResult { stdout: "ridge  closed  bulletin 2 expires 2027-01-06T16:00:00Z\n" }
+  })
+}
+
+test "a closure counts when it's pasted with no-break spaces around it" with scenarios {
+  with_tool(() => {
+    closure = encoded(2, "16:00", "closed ridge").replace("\n", "\u{a0}\n\u{a0}\n")
+    expect status_at("09:00", encoded(1, "16:00", "open ridge") + closure)
+      == CommandResult { stdout: "ridge  closed  bulletin 2 expires 2027-01-06T16:00:00Z\n" }
   })
 }
 
