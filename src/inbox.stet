@@ -1,5 +1,5 @@
 // Collects the valid parts from the lines that were received.
-import ./layout { is_valid_line_for }
+import ./layout { carries, is_padding }
 import ./wire { Part }
 
 pub type Inbox { parts: Set<Part> }
@@ -12,13 +12,12 @@ pub fn Inbox.new() -> Inbox {
 
 // Fails with a wire.Rejection if the line is neither blank nor a valid part.
 pub fn Inbox.add(edit self, line: [u8]) {
-  // A valid line adds its own part. No line adds any other, or removes one.
+  // An intact part is added, however it's padded. No line adds any other, or removes one.
   claim every received: Part {
-    @parts.has(received) == ((old @parts).has(received) or is_valid_line_for(line.trim(), received))
+    @parts.has(received) == ((old @parts).has(received) or carries(line, received))
   }
 
-  claim succeeds
-    == (line.trim().size == 0 or any meant: Part { is_valid_line_for(line.trim(), meant) })
+  claim succeeds == (is_padding(line) or any meant: Part { carries(line, meant) })
 
   if line.trim().is_empty() { return }
   @parts.put(Part.parse(line.trim()))

@@ -68,3 +68,19 @@ pub spec fn spells(line: [u8], meant: Part) -> Bool {
 pub spec fn is_valid_line_for(line: [u8], meant: Part) -> Bool {
   line.size <= 160 and meant.entries.size > 0 and spells(line, meant)
 }
+
+// White space in any script, and the characters of no width, such as a byte-order mark.
+pub spec fn is_padding(bytes: [u8]) -> Bool {
+  is_utf8(bytes) and every code in utf8_chars(bytes) { is_blank_char(code) }
+}
+
+// The line that was received is the part, with nothing but padding around it.
+pub spec fn carries(line: [u8], meant: Part) -> Bool {
+  any start in 0..=line.size {
+    any end in start..=line.size {
+      is_padding(line[..start])
+        and is_valid_line_for(line[start..end], meant)
+        and is_padding(line[end..])
+    }
+  }
+}

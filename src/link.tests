@@ -1,5 +1,6 @@
 // A link that loses, repeats, shuffles and damages the lines that it carries.
 import random { Rng }
+import ./samples { draw_padding }
 
 type Mishap =
   | lost
@@ -20,7 +21,10 @@ fn befall(mishap: Mishap, line: [u8], other: [u8], edit rng: Rng) -> List<List<u
   match mishap {
     :lost => []
     :repeated => [copy line, copy line]
-    :padded => [concat(["\n \t", line, " \r"])]
+    :padded => [
+      draw_padding(edit rng).into_bytes(),
+      concat([draw_padding(edit rng), line, draw_padding(edit rng)]),
+    ]
     :byte_changed => [concat([start, rng.bytes(1), end[1..]])]
     :burst => [concat([start, rng.bytes(12), end[rng.below(end.size)..]])]
     :start_lost => [copy end]

@@ -1,4 +1,5 @@
 import random { Rng }
+import ./samples { draw_padding }
 
 test "each line is a state and a name, in any case and with any spacing" {
   expect parse("open Bunny Hill\r\n\n  CLOSED\tNorth  - Face 2 \nopen open") == [
@@ -55,9 +56,10 @@ test "however a list is typed, it gives the entries that were meant" (states: [S
     rng.shuffle(edit words)
     meant.push(Entry { state, run: words.join("-") })
 
+    text += draw_padding(edit rng)
     text += typed([state.name], ["", " ", "\t "], edit rng) + pick([" ", "\t"], edit rng)
     text += typed(words, [" ", "-", "\t", "  ", " - ", "--"], edit rng)
-    text += pick(["\n", "\r\n", "\n\n", "\n \t\r\n"], edit rng)
+    text += draw_padding(edit rng) + pick(["\n", "\r\n", "\n\n", "\n \t\r\n"], edit rng)
   }
 
   expect parse(text) == meant and parse(text.trim_end()) == meant

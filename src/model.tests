@@ -1,5 +1,6 @@
 // A plain model of what `status` should print. It works from what the patrol meant and which lines
 // got through, so it reads no part, and it mustn't import any of the program's modules.
+import unicode
 
 pub data Bulletin { sequence: Int, until: Int, open: List<Text>, closed: List<Text> }
 
@@ -72,9 +73,14 @@ fn Heard.warning(self) -> Text {
   "piste: bulletin {@bulletin.sequence} is incomplete: missing {ranges.join(", ")} of {done}"
 }
 
+fn unpadded(line: [u8]) -> [u8] {
+  text = line.utf8() else return line
+  unicode.trim_where(text, c => "{c}".is_blank()).bytes
+}
+
 // `all_sent` has each bulletin once.
 pub fn expected(all_sent: [Sent], input: [u8], hour: Int) -> Expected {
-  inbox = input.split('\n').map(line => line.trim())
+  inbox = input.split('\n').map(unpadded)
   var rejected_lines = List<Int>()
   for index, line in inbox {
     was_sent = all_sent.any(sent => sent.lines.any(it => it.bytes == line))

@@ -1,4 +1,5 @@
 // Values for tests to draw. Random text is rarely a valid name, so names are built from letters.
+import random { Rng }
 import time
 import ./runs { Entry, State }
 import ./wire { Header, Part, Positive, Sequence }
@@ -32,4 +33,17 @@ pub fn DrawnPart.build(self) -> Part {
   var built = Part { header, number: min(a, b), entries: @entries.map(entry => entry.build()) }
   while built.line().size > 160 { _ = built.entries.pop() }
   built
+}
+
+// Unicode's white space but for the line feed, and then the characters of no width.
+const blanks = " \t\r\u{b}\u{c}\u{85}\u{a0}\u{1680}\u{2000}\u{2001}\u{2002}\u{2003}\u{2004}"
+  + "\u{2005}\u{2006}\u{2007}\u{2008}\u{2009}\u{200a}\u{2028}\u{2029}\u{202f}\u{205f}\u{3000}"
+  + "\u{200b}\u{200c}\u{200d}\u{2060}\u{feff}"
+
+// Returns what an editor or a paste might leave at the edge of a line, which may be nothing.
+pub fn draw_padding(edit rng: Rng) -> Text {
+  choices = blanks.char_list()
+  var padding = ""
+  for _ in 0..rng.below(4) { padding.push_char(choices[rng.below(choices.size)]) }
+  padding
 }
