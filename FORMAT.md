@@ -21,8 +21,10 @@ One space separates the fields. Every character is ASCII, and takes one place in
 | CHECKSUM | The CRC-32 (as in gzip) of all that comes before the last space, as eight lower-case hex digits. |
 
 A part is *valid* if it has this form and its checksum matches. A reader ignores blank lines and
-white space around a part, and rejects any other line whole. The checksum catches accidents. It
-doesn't stop forgery.
+white space around a part, and rejects any other line whole. White space is Unicode's, in UTF-8,
+along with the byte-order mark and the zero-width characters U+200B to U+200D and U+2060.
+
+The checksum catches accidents. It doesn't stop forgery.
 
 ## Writing a bulletin
 

@@ -33,6 +33,8 @@
   about. The time only decides what has expired.
 - The encoder doesn't look at the clock, so it accepts an expiry time that has passed.
 - The encoder refuses a bulletin that has no runs, since it would wipe out every closure.
+- The encoder ignores the same white space around a line of the list as the reader does around a
+  part. Between words, it takes only spaces and tabs, and in a name hyphens too.
 - The encoder refuses a bulletin that lists a run twice, even with the same status.
 - When bulletins share a number, a row cites a closure before an opening, and then the one that
   expires last. A bulletin that's both superseded and expired is called superseded.

@@ -58,7 +58,8 @@ part's line) and src/rules.stet (reading parts).
   tag.
 - **Lines.** Parts are written as FORMAT.md lays them out. The reader accepts just the lines that are
   laid out so, and reads each as the part that it spells. So every part that the encoder makes reads
-  back the same. No line can crash the parser.
+  back the same. No line can crash the parser. An intact part is received whatever white space is
+  around it, even a no-break space or a byte-order mark.
 - **Damage.** A rejected line adds no part and removes none. The parser rejects a valid line once any
   one byte is changed, its end is lost, or anything is run on to its end, such as another part.
   (White space around a line is dropped before that.)

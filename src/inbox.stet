@@ -1,5 +1,8 @@
 // Collects the valid parts from the lines that were received.
-import ./layout { carries, is_padding }
+part proofs/inbox
+
+import ./layout { carries, is_padding, is_valid_line_for }
+import ./padding
 import ./wire { Part }
 
 pub type Inbox { parts: Set<Part> }
@@ -8,6 +11,15 @@ pub fn Inbox.new() -> Inbox {
   claim result.parts.size == 0
 
   Inbox { parts: Set() }
+}
+
+// A line that isn't UTF-8 holds no part, and is left for the parser to reject.
+fn unpadded(line: [u8]) -> [u8] {
+  claim every meant: Part { is_valid_line_for(result, meant) == carries(line, meant) }
+
+  proof any_part_stands_out(line)
+  proof wire.any_part_is_utf8(line)
+  if line.utf8() is some(text) { padding.strip(text).bytes } else { line }
 }
 
 // Fails with a wire.Rejection if the line is neither blank nor a valid part.
@@ -19,8 +31,9 @@ pub fn Inbox.add(edit self, line: [u8]) {
 
   claim succeeds == (is_padding(line) or any meant: Part { carries(line, meant) })
 
-  if line.trim().is_empty() { return }
-  @parts.put(Part.parse(line.trim()))
+  proof any_part_stands_out(line)
+  if line.utf8() is some(text) and text.is_blank() { return }
+  @parts.put(Part.parse(unpadded(line)))
 }
 
 pub fn Inbox.into_parts(take self) -> List<Part> {

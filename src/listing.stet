@@ -1,6 +1,7 @@
 // Reads a bulletin as a patroller writes it, with a line such as "closed North Face" for each run.
 part proofs/listing
 
+import ./padding
 import ./runs { Entry, RunName, State }
 import ./wording { gives_state, is_valid_name, means, run_named }
 
@@ -44,13 +45,21 @@ spec fn has_entry_for_each(entries: [Entry], lines: [Str]) -> Bool {
   entries.size == written.size and every at, entry in entries { means(written[at], entry) }
 }
 
+fn unpadded_lines(text: Str) -> List<Str> {
+  // The claims on `parse` rest on this, so it mustn't drop or move a line.
+  claim result.size == text.lines().size
+  claim every at, line in text.lines() { result[at] == padding.strip(line) }
+
+  text.lines().map(line => padding.strip(line))
+}
+
 pub fn parse(text: Str) -> List<Entry> {
-  claim if succeeds { has_entry_for_each(result, text.lines()) }
+  claim if succeeds { has_entry_for_each(result, unpadded_lines(text)) }
   claim if succeeds { result.all_distinct(entry => entry.run) }
-  claim if fails blamed { is_fair(blamed, text.lines()) }
+  claim if fails blamed { is_fair(blamed, unpadded_lines(text)) }
 
   var entries = List<Entry>(), listed = Set<RunName>()
-  lines = text.lines()
+  lines = unpadded_lines(text)
   for index, line in lines {
     // Each line so far has become one entry, and `listed` has just their runs.
     invariant has_entry_for_each(entries, lines[..index])

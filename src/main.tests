@@ -128,6 +128,15 @@ test "a closure counts when it's pasted with no-break spaces around it" with sce
   })
 }
 
+test "only blanks are dropped from around a part" with scenarios {
+  with_tool(() => {
+    stray = each("x".bytes, "\u{0}".bytes, "\u{7f}".bytes, "é".bytes, [u8(0xa0)][..])
+    (before, after) = each((stray, "".bytes), ("".bytes, stray))
+    outcome = status_at("09:00", concat([before, "\u{a0}", morning_2.trim(), "\u{a0}", after]))
+    expect outcome.exit_code == 1 and outcome.stdout == ""
+  })
+}
+
 test "a damaged part is reported, and the bulletin then only closes runs" with scenarios {
   with_tool(() => {
     outcome = status_at("09:00", morning_2.replace("keg", "kog") + morning_1)

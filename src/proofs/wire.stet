@@ -84,7 +84,7 @@ proof fn ascii_by_fields(text: [u8], separator: u8) {
   if end < text.size { ascii_by_fields(text[end + 1..], separator) }
 }
 
-proof fn line_is_ascii(line: [u8], meant: Part) {
+pub proof fn line_is_ascii(line: [u8], meant: Part) {
   require layout.spells(line, meant)
   claim every c in line { c < 128 }
   claim is_utf8(line)
@@ -104,7 +104,7 @@ proof fn any_expiry_reads_back(field: [u8]) {
   }
 }
 
-proof fn any_part_is_utf8(line: [u8]) {
+pub proof fn any_part_is_utf8(line: [u8]) {
   claim every meant: Part {
     if layout.spells(line, meant) { is_utf8(line) }
   } by {
