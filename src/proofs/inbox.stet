@@ -9,7 +9,6 @@ proof fn part_stands_out(line: [u8], start: Int, end: Int, meant: Part) {
   wire.line_is_ascii(line[start..end], meant)
   prove line == line[..start] + line[start..end] + line[end..]
   utf8_join(line[..start], line[start..end])
-  utf8_join(line[..start] + line[start..end], line[end..])
   if is_padding(line) { padding.padding_is_invisible(line) }
 }
 

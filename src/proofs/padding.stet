@@ -6,10 +6,7 @@ pub proof fn padding_is_invisible(bytes: [u8]) {
   claim every byte in bytes { not ' ' < byte < 127 }
 
   if bytes.size > 0 {
-    utf8_rest(bytes)
     rest = bytes[utf8_width(bytes[0])..]
-    prove utf8_chars(bytes) == [utf8_point(bytes, 0)] + utf8_chars(rest)
-    prove is_blank_char(utf8_chars(bytes)[0])
     padding_is_invisible(rest)
   }
 }
