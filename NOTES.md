@@ -7,14 +7,19 @@
    whether it was open or closed.
 2. **Does a complete bulletin go on superseding after it has expired?** Taken as yes, so that old
    news never comes back. Its runs become unknown. The cost is that a bulletin sent with far too
-   high a number overrides all later ones, closures too, until the patrol numbers above it.
+   high a number overrides all later ones, closures too, until the patrol numbers above it. Until it
+   expires, its runs are shown open, and nothing warns of the closures that it hides.
 3. **Does an expired closure still count as "whatever last closed" a run?** Taken as yes. The run
    becomes unknown, and only a newer bulletin can open it.
 4. **Should an incomplete bulletin suspend older openings?** Taken as no, since the spec lets only a
    complete one supersede. So if the very part that closes a run is lost, the run stays open until
    the older bulletin expires. The reader warns that parts are missing.
 5. **If a line break is lost, are the parts on each side of it damaged?** Taken as yes. The line is
-   rejected whole and reported, so closures in both parts wait until they're sent again.
+   rejected whole and reported, so closures in both parts wait until they're sent again. A CR
+   alone isn't a line break, and anything but white space beside a part is damage too.
+6. **Should names be checked against a list of the mountain's runs?** Taken as no, since the spec
+   gives none. So `closed Northface` or `closed North Face until noon` closes a new run, and
+   `north-face` stays open until that bulletin is complete, when it becomes unknown.
 
 ## Rules that must always hold
 

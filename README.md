@@ -65,8 +65,9 @@ part's line) and src/rules.stet (reading parts).
   (White space around a line is dropped before that.)
 - **Statuses.** Given the valid parts, a run is closed exactly when a current part closes it. It's
   open exactly when a current, complete bulletin opens it that is newer than all its closures. A run
-  is never open if the last word on it was a closure, and never opens just because time has passed.
-  If just one bulletin arrives, whole and unexpired, each of its runs has the status that was listed.
+  is never open if the highest-numbered part that names it closes it, and never opens just because
+  time has passed. If just one bulletin arrives, whole and unexpired, each of its runs has the
+  status that was listed.
 - **Rows.** Each run that a part names gets one row, in order of name, and there are no others. An
   open or closed row cites the latest bulletin that makes it so. An unknown row cites the last one to
   name the run, with a reason that's true of it. The order and the repeats of parts change no row's
@@ -76,6 +77,10 @@ part's line) and src/rules.stet (reading parts).
 
 The proofs stop at those steps. None covers src/main.stet, which joins them, or src/report.stet,
 which puts their answers into words.
+
+They also speak only of the parts that arrived, and take the patrol's names and numbers as typed. A
+run can still be shown open if its closure was lost, misspelled, or numbered below a complete
+bulletin. [NOTES.md](NOTES.md) puts those cases to the owner.
 
 ## What's only tested
 
