@@ -2,24 +2,7 @@
 
 ## Open questions about the spec
 
-1. **Does a newer complete bulletin supersede what it doesn't mention?** Taken as yes: a bulletin
-   describes the whole mountain, so a run that the newest complete one leaves out becomes unknown,
-   whether it was open or closed.
-2. **Does a complete bulletin go on superseding after it has expired?** Taken as yes, so that old
-   news never comes back. Its runs become unknown. The cost is that a bulletin sent with far too
-   high a number overrides all later ones, closures too, until the patrol numbers above it. Until it
-   expires, its runs are shown open, and nothing warns of the closures that it hides.
-3. **Does an expired closure still count as "whatever last closed" a run?** Taken as yes. The run
-   becomes unknown, and only a newer bulletin can open it.
-4. **Should an incomplete bulletin suspend older openings?** Taken as no, since the spec lets only a
-   complete one supersede. So if the very part that closes a run is lost, the run stays open until
-   the older bulletin expires. The reader warns that parts are missing.
-5. **If a line break is lost, are the parts on each side of it damaged?** Taken as yes. The line is
-   rejected whole and reported, so closures in both parts wait until they're sent again. A CR
-   alone isn't a line break, and anything but white space beside a part is damage too.
-6. **Should names be checked against a list of the mountain's runs?** Taken as no, since the spec
-   gives none. So `closed Northface` or `closed North Face until noon` closes a new run, and
-   `north-face` stays open until that bulletin is complete, when it becomes unknown.
+None.
 
 ## Rules that must always hold
 
@@ -28,12 +11,29 @@
 2. One good part is enough to close a run, until it expires or a newer bulletin arrives whole.
 3. A run never opens just because time has passed.
 4. A damaged part changes no run's status, and never stops the other parts from being read.
-5. Neither the order in which parts arrive nor their repeats change what is shown.
+5. Neither the order in which parts arrive nor their repeats change the board, endings included.
 6. No part is longer than 160 characters.
 7. Every run in a bulletin goes out once, whole, in one part.
+8. An intact part is always received, whatever shares its line, and no part is received that wasn't
+   in the input intact.
+9. A run is never shown open without the ending `, but bulletin M is incomplete` while an incomplete
+   bulletin, numbered as high or higher, has yet to say that it's open.
 
 ## Other rules
 
+- A bulletin describes the whole mountain, so a run that the newest complete one leaves out becomes
+  unknown, whether it was open or closed.
+- A complete bulletin goes on superseding after it has expired, so old news never comes back. The
+  reader doesn't guess whether a high number was mistyped.
+- An expired closure still counts as what last closed a run. The run becomes unknown, and only a
+  newer bulletin can open it.
+- An incomplete bulletin doesn't suspend older openings. The run stays open, and its row gets the
+  ending of rule 9, which names the highest such bulletin, even one that has expired.
+- A valid part counts wherever it stands in a line. Any other text there but white space gets the
+  line reported once as partly rejected. A CR alone doesn't begin a new line.
+- Names aren't checked against a list of the mountain's runs. So `closed Northface` closes a new
+  run, and `north-face` stays open until that bulletin is complete, when it becomes unknown.
+- A list that's cut short on its way to the encoder is sent as it stands.
 - Parts don't say when they were sent, so every part in the input counts, whatever time is asked
   about. The time only decides what has expired.
 - The encoder doesn't look at the clock, so it accepts an expiry time that has passed.

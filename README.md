@@ -80,7 +80,7 @@ which puts their answers into words.
 
 They also speak only of the parts that arrived, and take the patrol's names and numbers as typed. A
 run can still be shown open if its closure was lost, misspelled, or numbered below a complete
-bulletin. [NOTES.md](NOTES.md) puts those cases to the owner.
+bulletin. [NOTES.md](NOTES.md) has the rules for those cases.
 
 ## What's only tested
 

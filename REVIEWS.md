@@ -24,7 +24,8 @@ ignores white space around a part, and order mustn't matter. `encode` refused li
 ### For the owner to decide
 
 Each was tried, and follows the spec or falls where it's silent. The worst is first, and the numbers
-are those of the questions in NOTES.md.
+are those of the questions that NOTES.md had then. The owner has since settled them all, and NOTES.md
+has today's rules.
 
 | Case | What happens | The alternative |
 |-|-|-|
