@@ -19,6 +19,11 @@ letters (A to Z), digits, spaces and hyphens, and `North Face` is the same run a
     $ piste encode --sequence 42 --expires 2027-01-06T16:00:00Z runs.txt | tee inbox.txt
     PS1 42 1/1 2027-01-06T16:00:00Z a5854089 -north-face +bunny-hill 77f4eb00
 
+Check the sequence number before you send. A reader can't tell a mistyped 420 from a true one, so
+once 420 has arrived whole it hides 43, 44 and so on, closures too, with no warning, even after it
+has expired. The way out is to send the right bulletin again, numbered above the mistake, as 421, and
+to count on from there.
+
 ## Receiving
 
 Put each part on a line of its own. Here Bunny Hill is closed until noon. After that it's unknown,

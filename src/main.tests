@@ -176,6 +176,16 @@ test "status says why a run is unknown" with scenarios {
   })
 }
 
+test "a mistyped high number hides later bulletins, until one is numbered above it" with scenarios {
+  with_tool(() => {
+    input = encoded(420, "16:00", "open ridge") + encoded(43, "16:00", "closed ridge")
+    expect status_at("09:00", input)
+      == CommandResult { stdout: "ridge  open  bulletin 420 expires 2027-01-06T16:00:00Z\n" }
+    expect status_at("09:00", input + encoded(421, "16:00", "closed ridge"))
+      == CommandResult { stdout: "ridge  closed  bulletin 421 expires 2027-01-06T16:00:00Z\n" }
+  })
+}
+
 test "a bulletin holds until the instant that it expires" with scenarios {
   with_tool(() => {
     input = morning_1 + morning_2
