@@ -137,6 +137,59 @@ test "only blanks are dropped from around a part" with scenarios {
   })
 }
 
+// Bulletin 41 opens Ridge and Bowl. Bulletin 42 closes Ridge, and is sent in one part or in two.
+const all_of_41 = "PS1 41 1/1 2027-01-06T16:00:00Z 1b59c6b5 +ridge +bowl 0aa507a9"
+const all_of_42 = "PS1 42 1/1 2027-01-06T16:00:00Z f4646355 -ridge +bowl a530b7f7"
+const first_of_42 = "PS1 42 1/2 2027-01-06T16:00:00Z f4646355 -ridge 2973a79d"
+const second_of_42 = "PS1 42 2/2 2027-01-06T16:00:00Z f4646355 +bowl 5b762f56"
+
+const board_of_42 = """
+  bowl   open    bulletin 42 expires 2027-01-06T16:00:00Z
+  ridge  closed  bulletin 42 expires 2027-01-06T16:00:00Z
+
+  """
+
+fn partly_rejected(line_number: Int) -> Text {
+  "piste: line {line_number} is partly rejected: some of it isn't a valid part\n"
+}
+
+test "parts that share a line with only white space all count, with no warning" with scenarios {
+  with_tool(() => {
+    input = each(
+      "{all_of_41}\n{all_of_42}{all_of_42}",
+      "{all_of_41}\r{second_of_42}\r{first_of_42}\r",
+      " {first_of_42}\u{feff}{all_of_41}\u{a0}\t{second_of_42} ",
+    )
+    expect status_at("10:00", input) == CommandResult { stdout: board_of_42 }
+  })
+}
+
+test "a part counts among other text, and its line is reported once" with scenarios {
+  with_tool(() => {
+    line = each(
+      concat(["09:12 Patrol: {all_of_42}0 sent from my phone"]),
+      concat(["PS1 42 2/2 2027-01-06T16:00:00", all_of_42]),
+      concat([[u8(0xff)], first_of_42, [u8(0xc2)], second_of_42, [u8(0xa0)]]),
+      concat(["PS1 ".repeat(500), all_of_42, " +ridge".repeat(500)]),
+    )
+    expect status_at("10:00", concat([all_of_41, "\r\r\n", line, "\n"]))
+      == CommandResult { exit_code: 1, stdout: board_of_42, stderr: partly_rejected(2) }
+  })
+}
+
+test "two damaged copies of a part on one line don't repair each other" with scenarios {
+  with_tool(() => {
+    line = all_of_42.replace("ridge", "ridgf") + all_of_42.trim_suffix("7")
+    outcome = status_at("10:00", "{all_of_41}\n{line}\n")
+    expect outcome.exit_code == 1
+    expect outcome.stderr == "piste: line 2 is rejected: its checksum is wrong or missing\n"
+    expect outcome.stdout.lines() == [
+      "bowl   open  bulletin 41 expires 2027-01-06T16:00:00Z",
+      "ridge  open  bulletin 41 expires 2027-01-06T16:00:00Z",
+    ]
+  })
+}
+
 test "a damaged part is reported, and the bulletin then only closes runs" with scenarios {
   with_tool(() => {
     outcome = status_at("09:00", morning_2.replace("keg", "kog") + morning_1)
