@@ -1,7 +1,7 @@
 # The PS1 format
 
 A *bulletin* says which runs on the mountain are open and which are closed. It is sent as one or
-more *parts*. A part is one line of at most 160 characters, and can be read alone.
+more *parts*. A part is written as one line of at most 160 characters, and can be read alone.
 
 ## A part
 
@@ -20,9 +20,16 @@ One space separates the fields. Every character is ASCII, and takes one place in
 | ENTRY | `-NAME` closes a run and `+NAME` opens one. A part has one or more. A name is 1 to 40 lower-case letters, digits and hyphens. |
 | CHECKSUM | The CRC-32 (as in gzip) of all that comes before the last space, as eight lower-case hex digits. |
 
-A part is *valid* if it has this form and its checksum matches. A reader ignores blank lines and
-white space around a part, and rejects any other line whole. White space is Unicode's, in UTF-8,
-along with the byte-order mark and the zero-width characters U+200B to U+200D and U+2060.
+A part is *valid* if it has this form and its checksum matches. A reader takes each valid part
+wherever it stands in a line, however long the line is and whatever bytes are around it, and repairs
+nothing. Valid parts can't overlap, since `P` is only ever a part's first character.
+
+- A line of nothing but valid parts and white space is accepted, and so is a blank one.
+- A line with a valid part and any other text is *partly rejected*. Its valid parts count.
+- Any other line is *rejected*.
+
+A line ends at LF, and not at a CR alone. White space is Unicode's, in UTF-8, along with the
+byte-order mark and the zero-width characters U+200B to U+200D and U+2060.
 
 The checksum catches accidents. It doesn't stop forgery.
 

@@ -1,7 +1,7 @@
 // Collects the valid parts from the lines that were received.
 part proofs/inbox
 
-import ./layout { carries, is_padding, is_valid_line_for }
+import ./layout { carries, holds, is_clean, is_padding, is_valid_line_for }
 import ./padding
 import ./wire { Part }
 
@@ -24,12 +24,12 @@ fn unpadded(line: [u8]) -> [u8] {
 
 // Fails with a wire.Rejection if the line is neither blank nor a valid part.
 pub fn Inbox.add(edit self, line: [u8]) {
-  // An intact part is added, however it's padded. No line adds any other, or removes one.
+  // An intact part is added, whatever shares its line. No line adds any other, or removes one.
   claim every received: Part {
-    @parts.has(received) == ((old @parts).has(received) or carries(line, received))
+    @parts.has(received) == ((old @parts).has(received) or holds(line, received))
   }
 
-  claim succeeds == (is_padding(line) or any meant: Part { carries(line, meant) })
+  claim succeeds == is_clean(line)
 
   proof any_part_stands_out(line)
   if line.utf8() is some(text) and text.is_blank() { return }

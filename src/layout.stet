@@ -84,3 +84,25 @@ pub spec fn carries(line: [u8], meant: Part) -> Bool {
     }
   }
 }
+
+// The part stands intact somewhere in the line that was received.
+pub spec fn holds(line: [u8], meant: Part) -> Bool {
+  any start in 0..=line.size {
+    any end in start..=line.size { is_valid_line_for(line[start..end], meant) }
+  }
+}
+
+pub spec fn is_valid_part(bytes: [u8]) -> Bool {
+  any meant: Part { is_valid_line_for(bytes, meant) }
+}
+
+// The line has nothing but valid parts and padding.
+pub spec fn is_clean(line: [u8]) -> Bool {
+  decreases line.size
+
+  is_padding(line) or any start in 0..line.size {
+    any end in start + 1..=line.size {
+      is_padding(line[..start]) and is_valid_part(line[start..end]) and is_clean(line[end..])
+    }
+  }
+}

@@ -350,15 +350,13 @@ fn check_day(seed: u64) -> CommandResult {
 
   expected = model.expected(all_sent, input, hour)
   expect outcome.stdout.lines().map(line => line.words().list().join(" ")) == expected.board
-  expect outcome.exit_code == if expected.rejected_lines.is_empty() { 0 } else { 1 }
+  expect outcome.exit_code == if expected.rejections.is_empty() { 0 } else { 1 }
 
   messages = outcome.stderr.lines()
-  for index, number in expected.rejected_lines {
-    expect messages[index].starts_with("piste: line {number} is rejected: ")
-  }
+  for index, start in expected.rejections { expect messages[index].starts_with(start) }
 
   // Bulletins that share a number are warned of in the order of their tags, which the model lacks.
-  expect messages[expected.rejected_lines.size..].sorted().join("\n")
+  expect messages[expected.rejections.size..].sorted().join("\n")
     == expected.warnings.sorted().join("\n")
 
   // The lines in the opposite order give the same board, and the same warnings in the same order.
@@ -384,6 +382,8 @@ test "the drawn days reach every status, reason and warning" with scenarios {
     for words in [" open ", " closed ", " expired ", "is superseded\n", "is incomplete\n"] {
       expect said.count(words) >= 10
     }
+
+    for words in ["is rejected", "is partly rejected"] { expect said.count(words) >= 10 }
 
     for words in ["missing 1-", "missing 1, ", "longer than 160", "checksum", "no valid parts"] {
       expect said.contains(words)

@@ -1,6 +1,5 @@
 // A plain model of what `status` should print. It works from what the patrol meant and which lines
 // got through, so it reads no part, and it mustn't import any of the program's modules.
-import unicode
 
 pub data Bulletin { sequence: Int, until: Int, open: List<Text>, closed: List<Text> }
 
@@ -10,13 +9,14 @@ pub data Sent { bulletin: Bulletin, lines: List<Text> }
 // What got through of a bulletin. It keeps just the runs that those lines name.
 data Heard { bulletin: Bulletin, arrived: List<Bool> }
 
-pub data Expected { board: List<Text>, rejected_lines: List<Int>, warnings: List<Text> }
+// `rejections` has the start of each message about a line, without its reason.
+pub data Expected { board: List<Text>, rejections: List<Text>, warnings: List<Text> }
 
 pub fn time_at(hour: Int) -> Text { "2027-01-06T{hour.zero_pad(2)}:00:00Z" }
 
-fn Sent.heard(self, inbox: [[u8]]) -> Heard {
-  arrived = @lines.map(line => inbox.has(line.bytes))
-  text = @lines.filter(line => inbox.has(line.bytes)).join("\n")
+fn Sent.heard(self, input: [u8]) -> Heard {
+  arrived = @lines.map(line => input.contains(line))
+  text = @lines.filter(line => input.contains(line)).join("\n")
   open = @bulletin.open.filter(run => text.contains(" +{run} "))
   closed = @bulletin.closed.filter(run => text.contains(" -{run} "))
   Heard { bulletin: Bulletin { ..@bulletin, open, closed }, arrived }
@@ -73,21 +73,24 @@ fn Heard.warning(self) -> Text {
   "piste: bulletin {@bulletin.sequence} is incomplete: missing {ranges.join(", ")} of {done}"
 }
 
-fn unpadded(line: [u8]) -> [u8] {
-  text = line.utf8() else return line
-  unicode.trim_where(text, c => "{c}".is_blank()).bytes
+fn rejection(line: [u8], sent_lines: [Text]) -> Text? {
+  var rest = copy line
+  for sent in sent_lines { rest = rest.replace(sent, " ") }
+  if rest.utf8() is some(text) and text.is_blank() { return none }
+  if rest == line { "rejected" } else { "partly rejected" }
 }
 
 // `all_sent` has each bulletin once.
 pub fn expected(all_sent: [Sent], input: [u8], hour: Int) -> Expected {
-  inbox = input.split('\n').map(unpadded)
-  var rejected_lines = List<Int>()
-  for index, line in inbox {
-    was_sent = all_sent.any(sent => sent.lines.any(it => it.bytes == line))
-    if not was_sent and not line.is_empty() { rejected_lines.push(index + 1) }
+  sent_lines = all_sent.flat_map(sent => sent.lines)
+  var rejections = List<Text>()
+  for index, line in input.split('\n').list() {
+    if rejection(line, sent_lines) is some(words) {
+      rejections.push("piste: line {index + 1} is {words}: ")
+    }
   }
 
-  all_heard = all_sent.map(sent => sent.heard(inbox)).filter(heard => heard.arrived.has(true))
+  all_heard = all_sent.map(sent => sent.heard(input)).filter(heard => heard.arrived.has(true))
   var warnings = all_heard
     .filter(heard => not heard.is_whole() and not heard.is_superseded(all_heard))
     .map(heard => heard.warning())
@@ -97,5 +100,5 @@ pub fn expected(all_sent: [Sent], input: [u8], hour: Int) -> Expected {
 
   runs = Set.of(all_sent.flat_map(sent => sent.bulletin.open + sent.bulletin.closed)).keys()
   board = runs.sorted().filter_map(run => board_line(run, all_heard, hour))
-  Expected { board, rejected_lines, warnings }
+  Expected { board, rejections, warnings }
 }
