@@ -26,7 +26,7 @@ to count on from there.
 
 ## Receiving
 
-Put each part on a line of its own. Here Bunny Hill is closed until noon. After that it's unknown,
+Give `status` all that has arrived. Here Bunny Hill is closed until noon. After that it's unknown,
 and not open again, because no newer bulletin has opened it.
 
     $ printf 'closed Bunny Hill\nclosed North Face\n' > runs.txt
@@ -40,14 +40,18 @@ and not open again, because no newer bulletin has opened it.
 
 A run is `open`, `closed` or `unknown`. An unknown run's line says whether the last bulletin to name
 it has expired, is superseded or is incomplete. A run that no valid part names isn't listed.
-Standard error reports each rejected line, and which parts of a bulletin are still missing.
+
+A valid part counts wherever it stands in a line, so parts may run together, or follow a phone's
+`09:12 Patrol: `. Standard error reports a line as `partly rejected` if it has valid parts and other
+text that isn't white space, and as `rejected` if it has only such text. It also says which parts of
+a bulletin are still missing.
 
 Both commands read standard input if there's no file, or it's `-`.
 
 | Exit code | Meaning |
 |-|-|
 | 0 | All is well, though parts may be missing. |
-| 1 | `encode` found a mistake and printed no parts, or `status` rejected a line and printed the statuses from the rest. |
+| 1 | `encode` found a mistake and printed no parts, or `status` rejected all or some of a line and printed the statuses from the rest. |
 | 2 | The command line is wrong, or the input can't be read. |
 | 3 | The output couldn't be written. |
 
@@ -61,13 +65,15 @@ part's line) and src/rules.stet (reading parts).
 - **Encoding.** Each entry goes into exactly one part, closures first. No part is longer than 160
   characters. The parts are numbered from 1, and carry the true sequence number, expiry, count and
   tag.
-- **Lines.** Parts are written as FORMAT.md lays them out. The reader accepts just the lines that are
-  laid out so, and reads each as the part that it spells. So every part that the encoder makes reads
-  back the same. No line can crash the parser. An intact part is received whatever white space is
-  around it, even a no-break space or a byte-order mark.
-- **Damage.** A rejected line adds no part and removes none. The parser rejects a valid line once any
-  one byte is changed, its end is lost, or anything is run on to its end, such as another part.
-  (White space around a line is dropped before that.)
+- **Parts.** Parts are written as FORMAT.md lays them out. The parser accepts just the text that is
+  laid out so, and reads it as the part that it spells. So every part that the encoder makes reads
+  back the same. No line can crash the parser, or the search for parts.
+- **Lines.** Every valid part in a line is received, whatever bytes are around it. No other part is
+  received, and none is removed. A line is accepted just when it has only valid parts and white
+  space. Otherwise it's partly rejected if it holds a valid part, and rejected if it doesn't.
+- **Damage.** Nothing is received from a line that has only a part whose start or end is lost. With
+  any one byte changed, a part is no longer valid as a whole. That no shorter stretch of it becomes
+  valid is only tested.
 - **Statuses.** Given the valid parts, a run is closed exactly when a current part closes it. It's
   open exactly when a current, complete bulletin opens it that is newer than all its closures. A run
   is never open if the highest-numbered part that names it closes it, and never opens just because
@@ -91,11 +97,11 @@ bulletin. [NOTES.md](NOTES.md) has the rules for those cases.
 
 - The commands themselves: the options, splitting the received input into lines, handing each step's
   answer to the next, the words of rows and warnings, and the exit codes. Drawn bulletins go through
-  `encode`, a link that loses, repeats, shuffles and damages lines, and `status`, whose output is
-  compared with a plain model's. A script sends a bulletin of 200,000 runs.
-- That other damage is rejected: bytes added or lost inside a line, a lost start, bursts of noise,
-  and the start of one part spliced to the end of another. A CRC-32 lets about one in four billion
-  random changes through, so this can't hold for all damage.
+  `encode`, a link that loses, repeats, shuffles, damages and joins lines, and `status`, whose output
+  is compared with a plain model's. A script sends a bulletin of 200,000 runs, also as one line.
+- That nothing is received from a part with other damage: bytes changed, added or lost inside it,
+  bursts of noise, and the start of one part spliced to the end of another. A CRC-32 lets about one
+  in four billion random changes through, so this can't hold for all damage.
 - Which reason a rejected line is given, and the order of warnings about bulletins with one number.
 - That the names and years which a line may carry are those in FORMAT.md. The proofs about lines take
   them from the program's own types.

@@ -74,17 +74,6 @@ pub spec fn is_padding(bytes: [u8]) -> Bool {
   is_utf8(bytes) and every code in utf8_chars(bytes) { is_blank_char(code) }
 }
 
-// The line that was received is the part, with nothing but padding around it.
-pub spec fn carries(line: [u8], meant: Part) -> Bool {
-  any start in 0..=line.size {
-    any end in start..=line.size {
-      is_padding(line[..start])
-        and is_valid_line_for(line[start..end], meant)
-        and is_padding(line[end..])
-    }
-  }
-}
-
 // The part stands intact somewhere in the line that was received.
 pub spec fn holds(line: [u8], meant: Part) -> Bool {
   any start in 0..=line.size {

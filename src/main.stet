@@ -63,12 +63,16 @@ data Received { parts: List<Part>, has_rejects: Bool }
 fn receive(input: Path?) -> Received {
   var received = Inbox.new(), has_rejects = false, line_number = 0
 
-  // Lines have no limit here, since an overlong one mustn't hide the closures that follow it.
+  // Lines have no limit here, since an overlong one mustn't hide the closures in it or after it.
   io.reader_or_stdin(input).each_line(line => {
     line_number += 1
-    received.add(line) catch rejection {
-      Log.line("piste: line {line_number} is rejected: {rejection.message}")
-      has_rejects = true
+    verdict = received.add(line)
+    if verdict != :accepted { has_rejects = true }
+    match verdict {
+      :accepted => {}
+      :partly_rejected =>
+        Log.line("piste: line {line_number} is partly rejected: some of it isn't a valid part")
+      :rejected(reason) => Log.line("piste: line {line_number} is rejected: {reason.message}")
     }
   })
 

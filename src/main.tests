@@ -128,12 +128,16 @@ test "a closure counts when it's pasted with no-break spaces around it" with sce
   })
 }
 
-test "only blanks are dropped from around a part" with scenarios {
+test "only blanks are passed over in silence around a part" with scenarios {
   with_tool(() => {
     stray = each("x".bytes, "\u{0}".bytes, "\u{7f}".bytes, "é".bytes, [u8(0xa0)][..])
     (before, after) = each((stray, "".bytes), ("".bytes, stray))
     outcome = status_at("09:00", concat([before, "\u{a0}", morning_2.trim(), "\u{a0}", after]))
-    expect outcome.exit_code == 1 and outcome.stdout == ""
+    expect outcome == CommandResult {
+      exit_code: 1,
+      stdout: "powder-keg  unknown  bulletin 42 is incomplete\n",
+      stderr: partly_rejected(1) + "piste: bulletin 42 is incomplete: missing 1 of 2\n",
+    }
   })
 }
 

@@ -6,7 +6,7 @@ import ./layout { is_padding }
 fn is_visible(byte: u8) -> Bool { ' ' < byte < 127 }
 
 // Between `start` and `end` is text that begins and ends in visible ASCII, and the rest is padding.
-pub spec fn has_content_at(line: [u8], start: Int, end: Int) -> Bool {
+spec fn has_content_at(line: [u8], start: Int, end: Int) -> Bool {
   0 <= start < end <= line.size
     and ' ' < line[start] < 127
     and ' ' < line[end - 1] < 127

@@ -231,13 +231,7 @@ pub proof fn run_on_line_is_caught(line: [u8], longer: [u8]) {
   require longer.size > line.size, longer[..line.size] == line
   claim if Part.parse(line) succeeds { Part.parse(longer) fails _ }
 
-  prove every a: Part {
-    every b: Part {
-      not (is_valid_line_for(line, a) and is_valid_line_for(longer, b))
-    }
-  } by {
-    no_line_starts_another(line, a, longer, b)
-  }
+  no_part_starts_another(line, longer)
 }
 
 // So is one whose end is lost.

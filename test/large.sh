@@ -18,6 +18,19 @@ sed '$d' parts | status > board 2> err
 [ "$(count open) $(count closed)" = "0 50000" ]
 grep -q 'is incomplete: missing' err
 
+# All on one line, with nothing between them.
+tr -d '\n' < parts | status > board 2> err
+[ "$(count open) $(count closed) $(count unknown)" = "150000 50000 0" ]
+[ ! -s err ]
+
+# The same, in the midst of 40 MB that looks like the starts and ends of parts.
+code=0
+decoys() { yes "$1" | head -c 20000000; }
+{ decoys 'PS1 00000000 00000000'; cat parts; decoys P; } | tr -d '\n' | status > board 2> err || code=$?
+[ "$code" = 1 ]
+[ "$(count open) $(count closed) $(count unknown)" = "150000 50000 0" ]
+[ "$(cat err)" = "piste: line 1 is partly rejected: some of it isn't a valid part" ]
+
 # A 20 MB line and a flood of damaged parts are each reported, and hide nothing.
 code=0
 { head -c 20000000 /dev/zero; echo; sed 's/run/rum/' parts; cat parts; } | status > board 2> err || code=$?

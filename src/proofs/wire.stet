@@ -84,7 +84,7 @@ proof fn ascii_by_fields(text: [u8], separator: u8) {
   if end < text.size { ascii_by_fields(text[end + 1..], separator) }
 }
 
-pub proof fn line_is_ascii(line: [u8], meant: Part) {
+proof fn line_is_ascii(line: [u8], meant: Part) {
   require layout.spells(line, meant)
   claim every c in line { c < 128 }
   claim is_utf8(line)
@@ -104,7 +104,7 @@ proof fn any_expiry_reads_back(field: [u8]) {
   }
 }
 
-pub proof fn any_part_is_utf8(line: [u8]) {
+proof fn any_part_is_utf8(line: [u8]) {
   claim every meant: Part {
     if layout.spells(line, meant) { is_utf8(line) }
   } by {
@@ -131,5 +131,83 @@ proof fn no_line_starts_another(line: [u8], a: Part, longer: [u8], b: Part) {
     body = line[..line.size - 9]
     rest = longer[line.size - 8..longer.size - 9]
     parts_join(body, ' ', rest)
+  }
+}
+
+// Valid parts can be told apart in a line.
+
+pub proof fn no_part_starts_another(line: [u8], longer: [u8]) {
+  require longer.size > line.size, longer[..line.size] == line
+  claim not (layout.is_valid_part(line) and layout.is_valid_part(longer))
+
+  prove every a: Part {
+    every b: Part {
+      not (is_valid_line_for(line, a) and is_valid_line_for(longer, b))
+    }
+  } by {
+    no_line_starts_another(line, a, longer, b)
+  }
+}
+
+pub proof fn line_has_one_reading(line: [u8], a: Part, b: Part) {
+  require is_valid_line_for(line, a), is_valid_line_for(line, b)
+  claim a == b
+
+  expiry_reads_back(a.header.expires)
+  expiry_reads_back(b.header.expires)
+  hex_fields_differ(a.header.tag, b.header.tag)
+}
+
+proof fn lacks_by_fields(text: [u8], separator: u8, byte: u8) {
+  require separator != byte
+  require every field in text.parts(separator) { not field.has(byte) }
+  decreases text.size
+  claim not text.has(byte)
+
+  end = text.find_or_end(separator)
+  if end < text.size { lacks_by_fields(text[end + 1..], separator, byte) }
+}
+
+proof fn header_lacks_p(fields: [[u8]], header: Header, number: Int) {
+  require layout.spell_header(fields, header, number)
+  claim every field in fields { not field.has('P') }
+
+  prove not fields[0].has('P')
+  prove not fields[1].has('P')
+  prove not fields[2].has('P')
+  prove not fields[3].has('P')
+}
+
+proof fn line_has_one_p(line: [u8], meant: Part) {
+  require layout.spells(line, meant)
+  claim line[0] == 'P' and every at in 1..line.size { line[at] != 'P' }
+
+  body = line[..line.size - 9]
+  prove body.find_or_end(' ') == 3 and body.size > 3
+  prove body.parts(' ') == [body[..3]] + body[4..].parts(' ')
+  fields = body.parts(' ')
+  header_lacks_p(fields[1..5], meant.header, meant.number)
+  prove every entry in meant.entries { not entry_field(entry).has('P') }
+  prove every at in 1..fields.size { not fields[at].has('P') } by {
+    if at >= 5 {
+      prove fields[at] == entry_field(meant.entries[at - 5])
+    } else {
+      prove fields[at] == fields[1..5][at - 1]
+    }
+  }
+
+  lacks_by_fields(body[4..], ' ', 'P')
+}
+
+pub proof fn only_start_is_p(line: [u8]) {
+  require layout.is_valid_part(line)
+  claim line[0] == 'P' and every at in 1..line.size { line[at] != 'P' }
+
+  prove every meant: Part {
+    if is_valid_line_for(line, meant) {
+      line[0] == 'P' and every at in 1..line.size { line[at] != 'P' }
+    }
+  } by {
+    line_has_one_p(line, meant)
   }
 }
