@@ -55,3 +55,13 @@ Each run that a valid part names has one of three statuses:
 - **open** if a current, complete bulletin opens it, and has a higher sequence number than every
   valid part that closes it, current or not.
 - **unknown** otherwise.
+
+An open run rests on the latest bulletin that opens it so. Newer news of it may be missing if there's
+a bulletin, expired or not, of which all these are true:
+
+- It has a valid part, and isn't complete.
+- Its sequence number is the same as that of the bulletin which the run rests on, or higher.
+- None of its valid parts opens the run.
+
+The run is still open, but its row ends with `, but bulletin M is incomplete`, where M is the
+highest sequence number among such bulletins.

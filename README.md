@@ -41,6 +41,12 @@ and not open again, because no newer bulletin has opened it.
 A run is `open`, `closed` or `unknown`. An unknown run's line says whether the last bulletin to name
 it has expired, is superseded or is incomplete. A run that no valid part names isn't listed.
 
+An open run may have been closed by a part that's missing. So if a bulletin numbered as high or higher
+has partly arrived, even one that has expired, and has yet to open the run, the row says so. It names
+the highest such bulletin.
+
+    ridge  open  bulletin 41 expires 2027-01-06T16:00:00Z, but bulletin 42 is incomplete
+
 A valid part counts wherever it stands in a line, so parts may run together, or follow a phone's
 `09:12 Patrol: `. Standard error reports a line as `partly rejected` if it has valid parts and other
 text that isn't white space, and as `rejected` if it has only such text. It also says which parts of

@@ -1,8 +1,8 @@
 // Decides each run's status from the valid parts that have arrived.
-import ./assembly { Arrivals }
+import ./assembly { Arrivals, Assembly }
 import ./rules { arrived_whole, may_be_open, must_be_closed, newer_arrived_whole, says }
 import ./runs { Entry, RunName, State }
-import ./wire { Header, Part }
+import ./wire { Header, Part, Sequence }
 
 pub type Status = open | closed | unknown(Doubt)
 
@@ -10,7 +10,14 @@ pub type Status = open | closed | unknown(Doubt)
 pub type Doubt = expired | superseded | incomplete
 
 // A run's status, and the bulletin that it rests on.
-pub data Row { run: RunName, status: Status, bulletin: Header }
+pub data Row {
+  run: RunName,
+  status: Status,
+  bulletin: Header,
+
+  // For an open run, the number of the newest bulletin whose missing parts might close it.
+  awaiting: Sequence? = none,
+}
 
 // What one bulletin says about a run.
 data Mention { run: RunName, state: State, bulletin: Header }
@@ -112,6 +119,17 @@ fn doubt(bulletin: Header, arrivals: Arrivals, now: Moment) -> Doubt {
 }
 
 fn Mention.row(self, status: Status) -> Row { Row { run: @run, status, bulletin: @bulletin } }
+
+// Returns the number of the newest awaited bulletin that has yet to open the run. It's never below
+// the one that an open row cites, since that one is complete, and so supersedes all that are.
+fn newest_silent(awaited: [(Header, Assembly)], mentions: [Mention]) -> Sequence? {
+  if awaited.is_empty() { return none }
+
+  // With a Set, the search costs no more than the run's own mentions, however many are awaited.
+  openers = Set.of(mentions.filter(mention => mention.state == :open).map(it => it.bulletin))
+  (silent, _) = try awaited.last_where(((bulletin, _)) => not openers.has(bulletin))
+  silent.sequence
+}
 
 spec fn comes_from(mention: Mention, parts: [Part]) -> Bool {
   rules.bulletin_says(parts, mention.bulletin, mention.state, mention.run)
@@ -217,10 +235,13 @@ pub fn rows(parts: [Part], now: Moment) -> List<Row> {
   }
 
   arrivals = Arrivals.of(parts)
+  awaited = arrivals.awaited()
   var decided = List<Row>()
   for run, mentions in all_mentions(parts).group_by(mention => mention.run) {
     proof judged_by_own_mentions(parts, run, mentions, arrivals, now)
-    decided.push(decide(mentions, arrivals, now))
+    var row = decide(mentions, arrivals, now)
+    if row.status == :open { row.awaiting = newest_silent(awaited, mentions) }
+    decided.push(row)
   }
 
   decided.sorted_by(row => row.run[..])

@@ -31,7 +31,8 @@ fn shown(parts: [Part], at: Int) -> Text {
         :unknown(doubt) => doubt.name
       }
 
-      "{row.run} {word} {row.bulletin.sequence}"
+      ending = row.awaiting.map(sequence => " but {sequence}") else ""
+      "{row.run} {word} {row.bulletin.sequence}{ending}"
     })
     .join(", ")
 }
@@ -51,7 +52,7 @@ test "a bulletin is expired from the instant that it names" {
 
 test "an incomplete bulletin closes runs, and leaves the others as they were" {
   parts = [whole(1, until: 16, says: "+a -b +c"), half(2, until: 16, says: "-a +b")]
-  expect shown(parts, at: 9) == "a closed 2, b closed 1, c open 1"
+  expect shown(parts, at: 9) == "a closed 2, b closed 1, c open 1 but 2"
 }
 
 test "a newer complete bulletin replaces all of an older one, even one that arrives late" {
@@ -83,6 +84,25 @@ test "conflicting versions of a part close runs, and open none" {
   expect shown(parts, at: 9) == "a incomplete 1, b closed 1, c closed 1"
 }
 
+test "of two incomplete bulletins with one number, each has to open the run" {
+  parts = [whole(1, until: 16, says: "+a +b"), half(2, until: 16, says: "+a +b")]
+  expect shown(parts, at: 9) == "a open 1, b open 1"
+  expect shown(parts + [piece(2, 1, of: 2, until: 16, says: "+a", tag: 1)], at: 9)
+    == "a open 1, b open 1 but 2"
+}
+
+test "a bulletin with conflicting versions of a part is awaited by the runs that neither opens" {
+  rivals = [whole(2, until: 16, says: "+a"), whole(2, until: 16, says: "+b")]
+  expect shown(rivals + [whole(1, until: 16, says: "+a +b +c")], at: 9)
+    == "a open 1, b open 1, c open 1 but 2"
+}
+
+test "only an open row awaits a bulletin" {
+  parts = [whole(1, until: 12, says: "+a -b"), half(2, until: 16, says: "+c")]
+  expect shown(parts, at: 9) == "a open 1 but 2, b closed 1, c incomplete 2"
+  expect shown(parts, at: 12) == "a expired 1, b expired 1, c incomplete 2"
+}
+
 // These are small, so that generated parts often share a bulletin or a run.
 type Small = Int where 1 <= it <= 3
 type Run = a | b
@@ -108,6 +128,6 @@ test "order and repeats don't change the board" (sketches: List<Sketch>, at: Sma
   expect rows(jumbled, hour(at)).map(visible) == rows(parts, hour(at)).map(visible)
 }
 
-fn visible(row: Row) -> (Text, Status, Int, Moment) {
-  (row.run, row.status, row.bulletin.sequence, row.bulletin.expires)
+fn visible(row: Row) -> (Text, Status, Int, Moment, Int?) {
+  (row.run, row.status, row.bulletin.sequence, row.bulletin.expires, row.awaiting)
 }

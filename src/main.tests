@@ -194,6 +194,67 @@ test "two damaged copies of a part on one line don't repair each other" with sce
   })
 }
 
+test "a part that's cut off leaves its mark on the open rows" with scenarios {
+  with_tool(() => {
+    outcome = status_at("10:00", "{all_of_41}\nPS1 42 2/2 2027-01-06T16:00:00{first_of_42}\n")
+    expect outcome.exit_code == 1 and outcome.stderr.starts_with(partly_rejected(2))
+    expect outcome.stdout.lines() == [
+      "bowl   open    bulletin 41 expires 2027-01-06T16:00:00Z, but bulletin 42 is incomplete",
+      "ridge  closed  bulletin 42 expires 2027-01-06T16:00:00Z",
+    ]
+  })
+}
+
+test "an open row says that a newer bulletin is incomplete, unless that opens it" with scenarios {
+  with_tool(() => {
+    input = """
+      PS1 41 1/1 2027-01-06T16:00:00Z a97290bc -chute +ridge +bowl b7e7783b
+      PS1 42 2/2 2027-01-06T16:00:00Z 464f355c +bowl e4900114
+      """
+    outcome = status_at("10:00", input)
+    expect outcome.exit_code == 0
+    expect outcome.stderr == "piste: bulletin 42 is incomplete: missing 1 of 2\n"
+    expect outcome.stdout.lines() == [
+      "bowl   open    bulletin 41 expires 2027-01-06T16:00:00Z",
+      "chute  closed  bulletin 41 expires 2027-01-06T16:00:00Z",
+      "ridge  open    bulletin 41 expires 2027-01-06T16:00:00Z, but bulletin 42 is incomplete",
+    ]
+  })
+}
+
+test "an open row names the highest bulletin yet to open it, even if expired" with scenarios {
+  with_tool(() => {
+    input = """
+      PS1 44 2/2 2027-01-06T09:00:00Z d47d5e10 +bowl 8fc90fb8
+      PS1 41 1/1 2027-01-06T16:00:00Z 3ceca272 +ridge +bowl +chute e7cfb5a0
+      PS1 43 2/2 2027-01-06T16:00:00Z 4e0d0c81 +chute c9b97e5b
+      """
+    outcome = status_at("10:00", input)
+    expect outcome.exit_code == 0
+    expect outcome.stdout.lines() == [
+      "bowl   open  bulletin 41 expires 2027-01-06T16:00:00Z, but bulletin 43 is incomplete",
+      "chute  open  bulletin 41 expires 2027-01-06T16:00:00Z, but bulletin 44 is incomplete",
+      "ridge  open  bulletin 41 expires 2027-01-06T16:00:00Z, but bulletin 44 is incomplete",
+    ]
+  })
+}
+
+test "an open row names an incomplete bulletin of its own number, but no lower" with scenarios {
+  with_tool(() => {
+    input = """
+      PS1 40 2/2 2027-01-06T16:00:00Z 3e167089 +ridge 569f85db
+      {all_of_41}
+      PS1 41 2/2 2027-01-06T16:00:00Z f4646355 +bowl b83f98f4
+      """
+    outcome = status_at("10:00", input)
+    expect outcome.exit_code == 0
+    expect outcome.stdout.lines() == [
+      "bowl   open  bulletin 41 expires 2027-01-06T16:00:00Z",
+      "ridge  open  bulletin 41 expires 2027-01-06T16:00:00Z, but bulletin 41 is incomplete",
+    ]
+  })
+}
+
 test "a damaged part is reported, and the bulletin then only closes runs" with scenarios {
   with_tool(() => {
     outcome = status_at("09:00", morning_2.replace("keg", "kog") + morning_1)
@@ -387,7 +448,7 @@ test "the drawn days reach every status, reason and warning" with scenarios {
       expect said.count(words) >= 10
     }
 
-    for words in ["is rejected", "is partly rejected"] { expect said.count(words) >= 10 }
+    for words in ["is rejected", "is partly rejected", ", but "] { expect said.count(words) >= 10 }
 
     for words in ["missing 1-", "missing 1, ", "longer than 160", "checksum", "no valid parts"] {
       expect said.contains(words)

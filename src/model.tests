@@ -28,6 +28,15 @@ fn Heard.is_superseded(self, all_heard: [Heard]) -> Bool {
   all_heard.any(other => other.is_whole() and other.bulletin.sequence > @bulletin.sequence)
 }
 
+fn ending(run: Str, cited: Int, all_heard: [Heard]) -> Text {
+  silent = all_heard.filter(it => {
+    not it.is_whole() and it.bulletin.sequence >= cited and not it.bulletin.open.has(run)
+  })
+
+  highest = silent.map(it => it.bulletin.sequence).max() else return ""
+  ", but bulletin {highest} is incomplete"
+}
+
 // Returns the run's line with single spaces, or none if nothing was heard of it.
 fn board_line(run: Str, all_heard: [Heard], hour: Int) -> Text? {
   newest_first = all_heard
@@ -44,6 +53,7 @@ fn board_line(run: Str, all_heard: [Heard], hour: Int) -> Text? {
     bulletin = heard.bulletin
     if heard.is_whole() and closures.all(it => it.bulletin.sequence < bulletin.sequence) {
       return "{run} open bulletin {bulletin.sequence} expires {time_at(bulletin.until)}"
+        + ending(run, bulletin.sequence, all_heard)
     }
   }
 

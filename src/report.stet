@@ -7,8 +7,9 @@ import ./wire { Header }
 fn cells(row: Row) -> List<Text> {
   bulletin = "bulletin {row.bulletin.sequence}"
   expires = wire.expiry_text(row.bulletin.expires)
+  ending = row.awaiting.map(sequence => ", but bulletin {sequence} is incomplete") else ""
   match row.status {
-    :open => [row.run, "open", "{bulletin} expires {expires}"]
+    :open => [row.run, "open", "{bulletin} expires {expires}{ending}"]
     :closed => [row.run, "closed", "{bulletin} expires {expires}"]
     :unknown(:expired) => [row.run, "unknown", "{bulletin} expired {expires}"]
     :unknown(:superseded) => [row.run, "unknown", "{bulletin} is superseded"]

@@ -18,6 +18,13 @@ sed '$d' parts | status > board 2> err
 [ "$(count open) $(count closed)" = "0 50000" ]
 grep -q 'is incomplete: missing' err
 
+# An older bulletin keeps runs open, and the rows of those in the lost part say what's missing.
+"$PROGRAM" encode --sequence 1 --expires 9999-12-31T23:59:59Z runs.txt > older
+sed '$d' parts | cat older - | status > board 2> err
+[ "$(count open) $(count closed)" = "150000 50000" ]
+lost=$(tail -n 1 parts | awk '{ print NF - 6 }')
+[ "$(grep -c ', but bulletin 9223372036854775807 is incomplete$' board)" -eq "$lost" ]
+
 # All on one line, with nothing between them.
 tr -d '\n' < parts | status > board 2> err
 [ "$(count open) $(count closed) $(count unknown)" = "150000 50000 0" ]
