@@ -88,7 +88,10 @@ part's line) and src/rules.stet (reading parts).
 - **Rows.** Each run that a part names gets one row, in order of name, and there are no others. An
   open or closed row cites the latest bulletin that makes it so. An unknown row cites the last one to
   name the run, with a reason that's true of it. The order and the repeats of parts change no row's
-  status, sequence number, expiry or reason.
+  status, sequence number, expiry, reason or ending.
+- **Endings.** An open row gets an ending exactly when an incomplete bulletin, numbered as high or
+  higher, has yet to open the run, and it names the highest. No other row gets one. So once any part
+  arrives of a bulletin that lists a run as closed, it takes a newer one to show the run plainly open.
 - **Missing parts.** The bulletins to warn of are just those that have partly arrived and aren't
   superseded, each once. The parts found missing are just those that haven't arrived.
 
@@ -96,8 +99,9 @@ The proofs stop at those steps. None covers src/main.stet, which joins them, or 
 which puts their answers into words.
 
 They also speak only of the parts that arrived, and take the patrol's names and numbers as typed. A
-run can still be shown open if its closure was lost, misspelled, or numbered below a complete
-bulletin. [NOTES.md](NOTES.md) has the rules for those cases.
+run can still be shown open with no ending if all of the bulletin that closes it was lost, or if its
+closure is numbered below a complete bulletin. A misspelled closure closes another run.
+[NOTES.md](NOTES.md) has the rules for those cases.
 
 ## What's only tested
 

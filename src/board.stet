@@ -79,6 +79,7 @@ spec fn rests_on(
 // `mentions` is all that has been said about one run.
 fn decide(mentions: [Mention], arrivals: Arrivals, now: Moment) -> Row {
   require not mentions.is_empty()
+  claim result.awaiting is none
   claim any mention in mentions { rests_on(result, mention, mentions, arrivals, now) }
   claim (result.status == :closed) == has_current_closure(mentions, arrivals, now)
   claim (result.status == :open)
@@ -120,9 +121,31 @@ fn doubt(bulletin: Header, arrivals: Arrivals, now: Moment) -> Doubt {
 
 fn Mention.row(self, status: Status) -> Row { Row { run: @run, status, bulletin: @bulletin } }
 
+spec fn opens(mentions: [Mention], bulletin: Header) -> Bool {
+  any mention in mentions { mention.bulletin == bulletin and mention.state == :open }
+}
+
+spec fn is_newest_silent(
+  named: Sequence?,
+  awaited: [(Header, Assembly)],
+  mentions: [Mention],
+) -> Bool {
+  (named is not some(newest)
+      or any pair in awaited { not opens(mentions, pair.0) and pair.0.sequence == newest })
+    and every pair in awaited {
+      opens(mentions, pair.0) or (named is some(newest) and pair.0.sequence <= newest)
+    }
+}
+
 // Returns the number of the newest awaited bulletin that has yet to open the run. It's never below
 // the one that an open row cites, since that one is complete, and so supersedes all that are.
 fn newest_silent(awaited: [(Header, Assembly)], mentions: [Mention]) -> Sequence? {
+  proved require every at in 1..awaited.size {
+    awaited[at - 1].0.sequence <= awaited[at].0.sequence
+  }
+
+  claim is_newest_silent(result, awaited, mentions)
+
   if awaited.is_empty() { return none }
 
   // With a Set, the search costs no more than the run's own mentions, however many are awaited.
@@ -213,11 +236,53 @@ spec fn gives_true_reason(row: Row, parts: [Part], now: Moment) -> Bool {
   }
 }
 
+spec fn has_right_ending(row: Row, parts: [Part]) -> Bool {
+  if row.status == :open {
+    rules.is_highest_yet_to_open(parts, row.awaiting, row.run, row.bulletin.sequence)
+  } else {
+    row.awaiting is none
+  }
+}
+
+// The awaited bulletins and one run's mentions are enough to give its open row the right ending.
+proof fn ended_by_own_mentions(
+  parts: [Part],
+  row: Row,
+  mentions: [Mention],
+  awaited: [(Header, Assembly)],
+) {
+  require arrived_whole(parts, row.bulletin), not newer_arrived_whole(parts, row.bulletin)
+  require every bulletin: Header {
+    (any pair in awaited { pair.0 == bulletin })
+      == (rules.arrived_partly(parts, bulletin) and not newer_arrived_whole(parts, bulletin))
+  }
+
+  require every mention in mentions { mention.run == row.run and comes_from(mention, parts) }
+  require every received in parts {
+    every entry in received.entries {
+      entry.run != row.run or lists(mentions, received.header, entry)
+    }
+  }
+
+  require is_newest_silent(row.awaiting, awaited, mentions)
+  claim rules.is_highest_yet_to_open(parts, row.awaiting, row.run, row.bulletin.sequence)
+
+  prove rules.has_part(parts, row.bulletin, 1)
+  prove every bulletin: Header {
+    newer_arrived_whole(parts, bulletin) == (bulletin.sequence < row.bulletin.sequence)
+  }
+
+  prove every bulletin: Header {
+    opens(mentions, bulletin) == rules.bulletin_says(parts, bulletin, :open, row.run)
+  }
+}
+
 // Returns a row for each run that a part names, in order of name.
 pub fn rows(parts: [Part], now: Moment) -> List<Row> {
   claim every row in result { follows_rules(row, parts, now) }
   claim every row in result { cites_right_bulletin(row, parts, now) }
   claim every row in result { gives_true_reason(row, parts, now) }
+  claim every row in result { has_right_ending(row, parts) }
 
   // There's one row for each run that's named, and no other.
   claim result.all_distinct(row => row.run)
@@ -237,10 +302,21 @@ pub fn rows(parts: [Part], now: Moment) -> List<Row> {
   arrivals = Arrivals.of(parts)
   awaited = arrivals.awaited()
   var decided = List<Row>()
-  for run, mentions in all_mentions(parts).group_by(mention => mention.run) {
+  groups = all_mentions(parts).group_by(mention => mention.run)
+  for run, mentions in groups {
+    invariant decided.all_distinct(row => row.run)
+    invariant every row in decided { not _rest.has(row.run) }
+    invariant every name, _ in groups {
+      _rest.has(name) or any row in decided { row.run == name }
+    }
+
     proof judged_by_own_mentions(parts, run, mentions, arrivals, now)
     var row = decide(mentions, arrivals, now)
-    if row.status == :open { row.awaiting = newest_silent(awaited, mentions) }
+    if row.status == :open {
+      row.awaiting = newest_silent(awaited, mentions)
+      proof ended_by_own_mentions(parts, row, mentions, awaited)
+    }
+
     decided.push(row)
   }
 
@@ -259,6 +335,31 @@ pub proof fn last_closure_holds(parts: [Part], closure: Part, run: RunName, now:
   claim every row in rows(parts, now) { row.run != run or row.status != :open }
 }
 
+// Once any part arrives of a bulletin that closes a run, only a newer bulletin shows it plainly
+// open, even if the part with the closure is lost.
+pub proof fn lost_closure_is_flagged(parts: [Part], closure: Part, run: RunName, now: Moment) {
+  require says(closure, :closed, run), any received in parts { received.header == closure.header }
+
+  // What has arrived of that bulletin doesn't contradict the closure.
+  require every received in parts {
+    if received.header == closure.header {
+      not says(received, :open, run) and (received.number != closure.number or received == closure)
+    }
+  }
+
+  claim every row in rows(parts, now) {
+    if row.run == run and row.status == :open and row.awaiting is none {
+      row.bulletin.sequence > closure.header.sequence
+    }
+  }
+
+  if arrived_whole(parts, closure.header) {
+    prove rules.has_part(parts, closure.header, closure.number) and parts.has(closure)
+  } else {
+    prove rules.has_yet_to_open(parts, closure.header, run, closure.header.sequence)
+  }
+}
+
 // No run opens just because time has passed.
 pub proof fn waiting_opens_nothing(parts: [Part], earlier: Moment, later: Moment) {
   require earlier <= later
@@ -274,6 +375,7 @@ spec fn look_alike(a: Row, b: Row) -> Bool {
     and a.status == b.status
     and a.bulletin.sequence == b.bulletin.sequence
     and a.bulletin.expires == b.bulletin.expires
+    and a.awaiting == b.awaiting
 }
 
 // Nothing that a row shows depends on the order of the parts, or on how often each arrived.
@@ -307,6 +409,7 @@ spec fn is_right(row: Row, parts: [Part], now: Moment) -> Bool {
   follows_rules(row, parts, now)
     and cites_right_bulletin(row, parts, now)
     and gives_true_reason(row, parts, now)
+    and has_right_ending(row, parts)
 }
 
 proof fn is_right_in_any_order(row: Row, parts: [Part], jumbled: [Part], now: Moment) {
@@ -316,6 +419,7 @@ proof fn is_right_in_any_order(row: Row, parts: [Part], jumbled: [Part], now: Mo
   claim follows_rules(row, parts, now)
   claim cites_right_bulletin(row, parts, now)
   claim gives_true_reason(row, parts, now)
+  claim has_right_ending(row, parts)
 
   prove every bulletin: Header {
     arrived_whole(parts, bulletin) == arrived_whole(jumbled, bulletin)

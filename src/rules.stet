@@ -1,7 +1,7 @@
 // FORMAT.md's rules for reading, in terms of nothing but the parts. None of this runs. The code in
 // assembly.stet and board.stet is proved to match it, so the two mustn't share helpers.
 import ./runs { State }
-import ./wire { Header, Part }
+import ./wire { Header, Part, Sequence }
 
 pub spec fn has_part(parts: [Part], bulletin: Header, number: Int) -> Bool {
   any received in parts { received.header == bulletin and received.number == number }
@@ -99,6 +99,25 @@ pub spec fn is_last_word(parts: [Part], bulletin: Header, state: State, run: Str
       match state {
         :closed => not says(other, :open, run) or other.header.sequence <= bulletin.sequence
         :open => not says(other, :closed, run) or other.header.sequence < bulletin.sequence
+      }
+    }
+}
+
+// The bulletin is incomplete, is numbered `since` or higher, and no part of it opens the run.
+pub spec fn has_yet_to_open(parts: [Part], bulletin: Header, run: Str, since: Int) -> Bool {
+  arrived_partly(parts, bulletin)
+    and bulletin.sequence >= since
+    and not bulletin_says(parts, bulletin, :open, run)
+}
+
+// `named` is the highest number of those bulletins, or none if there aren't any.
+pub spec fn is_highest_yet_to_open(parts: [Part], named: Sequence?, run: Str, since: Int) -> Bool {
+  (named is not some(highest) or any other in parts {
+    has_yet_to_open(parts, other.header, run, since) and other.header.sequence == highest
+  })
+    and every other in parts {
+      if has_yet_to_open(parts, other.header, run, since) {
+        named is some(highest) and other.header.sequence <= highest
       }
     }
 }
