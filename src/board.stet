@@ -267,13 +267,9 @@ proof fn ended_by_own_mentions(
   require is_newest_silent(row.awaiting, awaited, mentions)
   claim rules.is_highest_yet_to_open(parts, row.awaiting, row.run, row.bulletin.sequence)
 
-  prove rules.has_part(parts, row.bulletin, 1)
+  // The row cites the newest complete bulletin, so just those below it are superseded.
   prove every bulletin: Header {
     newer_arrived_whole(parts, bulletin) == (bulletin.sequence < row.bulletin.sequence)
-  }
-
-  prove every bulletin: Header {
-    opens(mentions, bulletin) == rules.bulletin_says(parts, bulletin, :open, row.run)
   }
 }
 

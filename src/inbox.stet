@@ -47,10 +47,6 @@ pub fn Inbox.add(edit self, line: [u8]) -> Verdict {
         == ((old @parts).has(received) or holds(line, received))
     }
 
-    invariant every meant: Part {
-      if holds(rest, meant) { holds(line, meant) }
-    }
-
     invariant if has_part {
       any meant: Part { holds(line, meant) }
     } else {
@@ -58,7 +54,6 @@ pub fn Inbox.add(edit self, line: [u8]) -> Verdict {
     }
 
     invariant is_clean(line) == (not has_other_text and is_clean(rest))
-    invariant has_part or not has_other_text
 
     prove every other: Part {
       holds(rest, other) == (other == found.part or holds(rest[found.end..], other))

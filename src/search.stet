@@ -66,9 +66,6 @@ pub fn first_part(bytes: [u8]) -> Found? {
   }
 
   for start, byte in bytes {
-    invariant every earlier in 0..start { not has_part_at(bytes, earlier) }
-
-    proof any_part_has_one_p(bytes, start)
     if byte == 'P' and part_at(bytes, start) is some(found) { return found }
   }
 
@@ -82,7 +79,6 @@ pub proof fn scrap_holds_no_part(line: [u8], start: Size, end: Size) {
 
   if first_part(line[start..end]) is some(found) {
     inner = line[start + found.start..start + found.end]
-    prove inner == line[start..end][found.start..found.end]
     wire.only_start_is_p(line)
     wire.only_start_is_p(inner)
     wire.no_part_starts_another(inner, line)

@@ -25,19 +25,9 @@ pub proof fn others_follow_first(bytes: [u8], found: Found, other: Part) {
     }
   } by {
     is_first_or_after(bytes, found, start, end)
-    if start >= found.end {
-      prove bytes[start..end] == rest[start - found.end..end - found.end]
-    } else {
+    if start < found.end {
       wire.line_has_one_reading(bytes[start..end], other, found.part)
     }
-  }
-
-  prove every start in 0..=rest.size {
-    every end in start..=rest.size {
-      if is_valid_line_for(rest[start..end], other) { holds(bytes, other) }
-    }
-  } by {
-    prove rest[start..end] == bytes[found.end + start..found.end + end]
   }
 }
 
@@ -46,9 +36,6 @@ proof fn is_first_or_after(bytes: [u8], found: Found, start: Int, end: Int) {
   require layout.is_valid_part(bytes[start..end])
   claim start >= found.end or (start == found.start and end == found.end)
 
-  prove has_part_at(bytes, start)
-
-  any_part_has_one_p(bytes, start)
   any_part_has_one_p(bytes, found.start)
   if start == found.start and end != found.end {
     wire.no_part_starts_another(
@@ -62,7 +49,6 @@ proof fn padding_starts_no_part(bytes: [u8], size: Int) {
   require 0 <= size <= bytes.size, is_padding(bytes[..size])
   claim every start in 0..size { not has_part_at(bytes, start) } by {
     padding.padding_is_invisible(bytes[..size])
-    any_part_has_one_p(bytes, start)
   }
 }
 
@@ -70,8 +56,6 @@ pub proof fn clean_around_first(bytes: [u8], found: Found) {
   require is_first(bytes, found)
   claim not is_padding(bytes)
   claim is_clean(bytes) == (is_padding(bytes[..found.start]) and is_clean(bytes[found.end..]))
-
-  prove has_part_at(bytes, found.start)
 
   if is_padding(bytes) { padding_starts_no_part(bytes, bytes.size) }
   prove every start in 0..bytes.size {

@@ -171,11 +171,6 @@ proof fn lacks_by_fields(text: [u8], separator: u8, byte: u8) {
 proof fn header_lacks_p(fields: [[u8]], header: Header, number: Int) {
   require layout.spell_header(fields, header, number)
   claim every field in fields { not field.has('P') }
-
-  prove not fields[0].has('P')
-  prove not fields[1].has('P')
-  prove not fields[2].has('P')
-  prove not fields[3].has('P')
 }
 
 proof fn line_has_one_p(line: [u8], meant: Part) {
@@ -183,8 +178,6 @@ proof fn line_has_one_p(line: [u8], meant: Part) {
   claim line[0] == 'P' and every at in 1..line.size { line[at] != 'P' }
 
   body = line[..line.size - 9]
-  prove body.find_or_end(' ') == 3 and body.size > 3
-  prove body.parts(' ') == [body[..3]] + body[4..].parts(' ')
   fields = body.parts(' ')
   header_lacks_p(fields[1..5], meant.header, meant.number)
   prove every entry in meant.entries { not entry_field(entry).has('P') }
