@@ -41,9 +41,9 @@ and not open again, because no newer bulletin has opened it.
 A run is `open`, `closed` or `unknown`. An unknown run's line says whether the last bulletin to name
 it has expired, is superseded or is incomplete. A run that no valid part names isn't listed.
 
-An open run may have been closed by a part that's missing. So if a bulletin numbered as high or higher
-has partly arrived, even one that has expired, and has yet to open the run, the row says so. It names
-the highest such bulletin.
+An open run may have been closed by a part that's missing. So if a bulletin numbered as high or
+higher has partly arrived, even one that has expired, and has yet to open the run, the row says so.
+It names the highest such bulletin.
 
     ridge  open  bulletin 41 expires 2027-01-06T16:00:00Z, but bulletin 42 is incomplete
 
@@ -91,7 +91,8 @@ part's line) and src/rules.stet (reading parts).
   status, sequence number, expiry, reason or ending.
 - **Endings.** An open row gets an ending exactly when an incomplete bulletin, numbered as high or
   higher, has yet to open the run, and it names the highest. No other row gets one. So once any part
-  arrives of a bulletin that lists a run as closed, it takes a newer one to show the run plainly open.
+  arrives of a bulletin that closes a run, it takes a newer one to show the run plainly open, so
+  long as no part with the same header contradicts the closure.
 - **Missing parts.** The bulletins to warn of are just those that have partly arrived and aren't
   superseded, each once. The parts found missing are just those that haven't arrived.
 
