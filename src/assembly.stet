@@ -1,5 +1,5 @@
 // Gathers the parts of each bulletin, to tell which bulletins have arrived whole.
-import ./rules { arrived_partly, arrived_whole, has_part, newer_arrived_whole, parts_agree }
+import ./rules { arrived_partly, arrived_whole, has_part, newer_full_arrived_whole, parts_agree }
 import ./runs { Entry }
 import ./wire { Header, Part, Positive, Sequence }
 
@@ -103,7 +103,10 @@ pub fn Assembly.gaps(self) -> List<Gap> {
 pub type Arrivals {
   complete: Set<Header>,
   incomplete: Map<Header, Assembly>,
-  newest_complete: Sequence?,
+
+  // The number of the newest complete full bulletin, or 0. All below it is superseded, for every
+  // run.
+  pub readonly cutoff: Sequence,
 }
 
 // The assembly holds just what has arrived of this bulletin.
@@ -120,8 +123,8 @@ pub fn Arrivals.of(parts: [Part]) -> Arrivals {
     result.is_complete(bulletin) == arrived_whole(parts, bulletin)
   }
 
-  claim every bulletin: Header {
-    result.is_superseded(bulletin) == newer_arrived_whole(parts, bulletin)
+  claim every sequence: Sequence {
+    (sequence < result.cutoff) == newer_full_arrived_whole(parts, sequence)
   }
 
   claim every bulletin: Header {
@@ -156,24 +159,19 @@ pub fn Arrivals.of(parts: [Part]) -> Arrivals {
     if arrived.is_complete() { complete.add(header) } else { incomplete[header] = arrived }
   }
 
-  newest_complete = complete.keys().map(header => header.sequence).max()
+  full = complete.keys().filter(header => header.kind == :full)
+  cutoff = full.map(header => header.sequence).max() else 0
   prove every bulletin in complete { has_part(parts, bulletin, 1) }
-  prove every bulletin in complete {
-    newest_complete is some(newest) and newest >= bulletin.sequence
-  }
+  prove every bulletin in complete { bulletin.kind == :update or bulletin.sequence <= cutoff }
+  prove cutoff == 0
+    or any bulletin in complete { bulletin.kind == :full and bulletin.sequence == cutoff }
 
-  prove if newest_complete is some(newest) {
-    any bulletin in complete { bulletin.sequence == newest }
-  }
-
-  Arrivals { complete, incomplete, newest_complete }
+  Arrivals { complete, incomplete, cutoff }
 }
 
 pub fn Arrivals.is_complete(self, bulletin: Header) -> Bool { @complete.has(bulletin) }
 
-pub fn Arrivals.is_superseded(self, bulletin: Header) -> Bool {
-  @newest_complete is some(newest) and newest > bulletin.sequence
-}
+fn Arrivals.is_superseded(self, bulletin: Header) -> Bool { bulletin.sequence < @cutoff }
 
 // Returns the incomplete bulletins that still matter, oldest first. One that has expired is among
 // them, since a closure in its missing parts would hold back an older opening.
@@ -194,14 +192,22 @@ pub fn Arrivals.awaited(self) -> List<(Header, Assembly)> {
   @incomplete
     .filter((header, _) => not @is_superseded(header))
     .into_list()
-    .sorted_by(((header, _)) => header)
+    .sorted_by(
+      ((header, _)) => (
+        header.sequence,
+        header.kind == :full,
+        header.part_count,
+        header.expires,
+        header.tag,
+      )
+    )
 }
 
-// The receiver is told of every bulletin that has partly arrived and isn't superseded, and no
-// other.
+// The receiver is told of every bulletin that has partly arrived, unless a higher full one is
+// complete, and of no other.
 pub proof fn right_bulletins_are_awaited(parts: [Part], bulletin: Header) {
   claim (any pair in Arrivals.of(parts).awaited() { pair.0 == bulletin })
-    == (arrived_partly(parts, bulletin) and not newer_arrived_whole(parts, bulletin))
+    == (arrived_partly(parts, bulletin) and not newer_full_arrived_whole(parts, bulletin.sequence))
 }
 
 // The receiver asks for every part of those that's missing, and for none that has arrived.

@@ -1,4 +1,4 @@
-const header = Header { sequence: 7, part_count: 2, expires: Moment.epoch(), tag: 0 }
+const header = Header { sequence: 7, kind: :full, part_count: 2, expires: Moment.epoch(), tag: 0 }
 
 fn numbered(of: Header, numbers: [Positive]) -> List<Part> {
   numbers.map(number => Part { header: of, number, entries: [Entry { state: :open, run: "a" }] })
@@ -16,6 +16,7 @@ test "a repeat doesn't stand in for a missing part" {
 test "parts of different bulletins don't complete each other" {
   other = each(
     Header { ..header, sequence: 8 },
+    Header { ..header, kind: :update },
     Header { ..header, part_count: 3 },
     Header { ..header, expires: Moment.from_seconds(1) },
     Header { ..header, tag: 1 },

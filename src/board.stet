@@ -1,8 +1,10 @@
 // Decides each run's status from the valid parts that have arrived.
 import ./assembly { Arrivals, Assembly }
-import ./rules { arrived_whole, may_be_open, must_be_closed, newer_arrived_whole, says }
+import ./rules {
+  arrived_whole, is_superseded_for, may_be_open, must_be_closed, newer_full_arrived_whole, says,
+}
 import ./runs { Entry, RunName, State }
-import ./wire { Header, Part, Sequence }
+import ./wire { Header, Kind, Part, Sequence }
 
 pub type Status = open | closed | unknown(Doubt)
 
@@ -24,25 +26,55 @@ data Mention { run: RunName, state: State, bulletin: Header }
 
 fn is_expired(bulletin: Header, now: Moment) -> Bool { now >= bulletin.expires }
 
-fn is_current(bulletin: Header, arrivals: Arrivals, now: Moment) -> Bool {
-  not is_expired(bulletin, now) and not arrivals.is_superseded(bulletin)
+fn is_current(bulletin: Header, cutoff: Sequence, now: Moment) -> Bool {
+  not is_expired(bulletin, now) and bulletin.sequence >= cutoff
+}
+
+// Returns the number below which a run's mentions are superseded. A complete full bulletin raises
+// it for every run, and a complete update for those that it names.
+fn cutoff_for(mentions: [Mention], arrivals: Arrivals) -> Sequence {
+  claim is_cutoff(result, mentions, arrivals)
+
+  var cutoff = arrivals.cutoff
+  for Mention { bulletin, .. } in mentions {
+    if bulletin.sequence > cutoff and arrivals.is_complete(bulletin) { cutoff = bulletin.sequence }
+  }
+
+  cutoff
+}
+
+spec fn is_cutoff(cutoff: Sequence, mentions: [Mention], arrivals: Arrivals) -> Bool {
+  cutoff >= arrivals.cutoff
+    and (cutoff == arrivals.cutoff or any mention in mentions {
+      arrivals.is_complete(mention.bulletin) and mention.bulletin.sequence == cutoff
+    })
+    and every mention in mentions {
+      not arrivals.is_complete(mention.bulletin) or mention.bulletin.sequence <= cutoff
+    }
 }
 
 // Orders mentions from oldest to newest. Under one sequence number, a closure has the last word.
-fn recency(mention: Mention) -> (Int, Bool, Moment) {
-  (mention.bulletin.sequence, mention.state == :closed, mention.bulletin.expires)
+// If all else is equal, a full bulletin does.
+fn recency(mention: Mention) -> (Int, Bool, Moment, Bool) {
+  bulletin = mention.bulletin
+  (bulletin.sequence, mention.state == :closed, bulletin.expires, bulletin.kind == :full)
 }
 
-spec fn has_current_closure(mentions: [Mention], arrivals: Arrivals, now: Moment) -> Bool {
+spec fn has_current_closure(mentions: [Mention], cutoff: Sequence, now: Moment) -> Bool {
   any closure in mentions {
-    closure.state == :closed and is_current(closure.bulletin, arrivals, now)
+    closure.state == :closed and is_current(closure.bulletin, cutoff, now)
   }
 }
 
-spec fn has_valid_opening(mentions: [Mention], arrivals: Arrivals, now: Moment) -> Bool {
+spec fn has_valid_opening(
+  mentions: [Mention],
+  arrivals: Arrivals,
+  cutoff: Sequence,
+  now: Moment,
+) -> Bool {
   any opening in mentions {
     opening.state == :open
-      and is_current(opening.bulletin, arrivals, now)
+      and is_current(opening.bulletin, cutoff, now)
       and arrivals.is_complete(opening.bulletin)
       and every closure in mentions {
         closure.state != :closed or closure.bulletin.sequence < opening.bulletin.sequence
@@ -51,11 +83,17 @@ spec fn has_valid_opening(mentions: [Mention], arrivals: Arrivals, now: Moment) 
 }
 
 // Whether the mention could stand behind the status.
-spec fn supports(mention: Mention, status: Status, arrivals: Arrivals, now: Moment) -> Bool {
+spec fn supports(
+  mention: Mention,
+  status: Status,
+  arrivals: Arrivals,
+  cutoff: Sequence,
+  now: Moment,
+) -> Bool {
   match status {
-    :closed => mention.state == :closed and is_current(mention.bulletin, arrivals, now)
+    :closed => mention.state == :closed and is_current(mention.bulletin, cutoff, now)
     :open => mention.state == :open
-      and is_current(mention.bulletin, arrivals, now)
+      and is_current(mention.bulletin, cutoff, now)
       and arrivals.is_complete(mention.bulletin)
     :unknown(_) => true
   }
@@ -66,39 +104,40 @@ spec fn rests_on(
   mention: Mention,
   mentions: [Mention],
   arrivals: Arrivals,
+  cutoff: Sequence,
   now: Moment,
 ) -> Bool {
   row.run == mention.run
     and row.bulletin == mention.bulletin
-    and supports(mention, row.status, arrivals, now)
+    and supports(mention, row.status, arrivals, cutoff, now)
     and every other in mentions {
-      not supports(other, row.status, arrivals, now) or recency(other) <= recency(mention)
+      not supports(other, row.status, arrivals, cutoff, now) or recency(other) <= recency(mention)
     }
 }
 
 // `mentions` is all that has been said about one run.
-fn decide(mentions: [Mention], arrivals: Arrivals, now: Moment) -> Row {
+fn decide(mentions: [Mention], arrivals: Arrivals, cutoff: Sequence, now: Moment) -> Row {
   require not mentions.is_empty()
   claim result.awaiting is none
-  claim any mention in mentions { rests_on(result, mention, mentions, arrivals, now) }
-  claim (result.status == :closed) == has_current_closure(mentions, arrivals, now)
+  claim any mention in mentions { rests_on(result, mention, mentions, arrivals, cutoff, now) }
+  claim (result.status == :closed) == has_current_closure(mentions, cutoff, now)
   claim (result.status == :open)
-    == (not has_current_closure(mentions, arrivals, now)
-      and has_valid_opening(mentions, arrivals, now))
+    == (not has_current_closure(mentions, cutoff, now)
+      and has_valid_opening(mentions, arrivals, cutoff, now))
   claim if result.status is :unknown(reason) {
-    reason == doubt(result.bulletin, arrivals, now)
+    reason == doubt(result.bulletin, cutoff, now)
       and (reason != :incomplete or not arrivals.is_complete(result.bulletin))
   }
 
   closures = mentions.filter(mention => mention.state == :closed)
-  current_closures = closures.filter(closure => is_current(closure.bulletin, arrivals, now))
+  current_closures = closures.filter(closure => is_current(closure.bulletin, cutoff, now))
   if current_closures.max_by(recency) is some(closure) { return closure.row(:closed) }
 
   // A closure that has expired or been superseded still holds back any opening that isn't newer.
   last_closure = closures.max_by(recency)
   openings = mentions.filter(mention => {
     mention.state == :open
-      and is_current(mention.bulletin, arrivals, now)
+      and is_current(mention.bulletin, cutoff, now)
       and arrivals.is_complete(mention.bulletin)
       and (last_closure is not some(last) or mention.bulletin.sequence > last.bulletin.sequence)
   })
@@ -106,11 +145,11 @@ fn decide(mentions: [Mention], arrivals: Arrivals, now: Moment) -> Row {
   if openings.max_by(recency) is some(opening) { return opening.row(:open) }
 
   latest = mentions.max_by(recency) else never
-  latest.row(:unknown(doubt(latest.bulletin, arrivals, now)))
+  latest.row(:unknown(doubt(latest.bulletin, cutoff, now)))
 }
 
-fn doubt(bulletin: Header, arrivals: Arrivals, now: Moment) -> Doubt {
-  if arrivals.is_superseded(bulletin) {
+fn doubt(bulletin: Header, cutoff: Sequence, now: Moment) -> Doubt {
+  if bulletin.sequence < cutoff {
     :superseded
   } else if is_expired(bulletin, now) {
     :expired
@@ -186,27 +225,35 @@ proof fn judged_by_own_mentions(
   run: Str,
   mentions: [Mention],
   arrivals: Arrivals,
+  cutoff: Sequence,
   now: Moment,
 ) {
   require every bulletin: Header {
     arrivals.is_complete(bulletin) == arrived_whole(parts, bulletin)
   }
 
-  require every bulletin: Header {
-    arrivals.is_superseded(bulletin) == newer_arrived_whole(parts, bulletin)
+  require every sequence: Sequence {
+    (sequence < arrivals.cutoff) == newer_full_arrived_whole(parts, sequence)
   }
 
+  require is_cutoff(cutoff, mentions, arrivals)
   require every mention in mentions { mention.run == run and comes_from(mention, parts) }
   require every received in parts {
     every entry in received.entries { entry.run != run or lists(mentions, received.header, entry) }
   }
 
-  claim has_current_closure(mentions, arrivals, now) == must_be_closed(parts, run, now)
-  claim has_valid_opening(mentions, arrivals, now) == may_be_open(parts, run, now)
+  claim every sequence: Sequence {
+    (sequence < cutoff) == is_superseded_for(parts, sequence, run)
+  }
+
+  claim has_current_closure(mentions, cutoff, now) == must_be_closed(parts, run, now)
+  claim has_valid_opening(mentions, arrivals, cutoff, now) == may_be_open(parts, run, now)
   claim not (must_be_closed(parts, run, now) and may_be_open(parts, run, now))
   claim every row: Row {
     every mention in mentions {
-      if rests_on(row, mention, mentions, arrivals, now) { cites_right_bulletin(row, parts, now) }
+      if rests_on(row, mention, mentions, arrivals, cutoff, now) {
+        cites_right_bulletin(row, parts, now)
+      }
     }
   }
 }
@@ -226,13 +273,13 @@ spec fn cites_right_bulletin(row: Row, parts: [Part], now: Moment) -> Bool {
 }
 
 spec fn gives_true_reason(row: Row, parts: [Part], now: Moment) -> Bool {
+  is_superseded = is_superseded_for(parts, row.bulletin.sequence, row.run)
   match row.status {
     :open | :closed => true
-    :unknown(:superseded) => newer_arrived_whole(parts, row.bulletin)
-    :unknown(:expired) =>
-      now >= row.bulletin.expires and not newer_arrived_whole(parts, row.bulletin)
+    :unknown(:superseded) => is_superseded
+    :unknown(:expired) => now >= row.bulletin.expires and not is_superseded
     :unknown(:incomplete) =>
-      rules.in_force(parts, row.bulletin, now) and not arrived_whole(parts, row.bulletin)
+      rules.in_force(parts, row.bulletin, row.run, now) and not arrived_whole(parts, row.bulletin)
   }
 }
 
@@ -251,10 +298,12 @@ proof fn ended_by_own_mentions(
   mentions: [Mention],
   awaited: [(Header, Assembly)],
 ) {
-  require arrived_whole(parts, row.bulletin), not newer_arrived_whole(parts, row.bulletin)
+  require arrived_whole(parts, row.bulletin),
+    not newer_full_arrived_whole(parts, row.bulletin.sequence)
   require every bulletin: Header {
     (any pair in awaited { pair.0 == bulletin })
-      == (rules.arrived_partly(parts, bulletin) and not newer_arrived_whole(parts, bulletin))
+      == (rules.arrived_partly(parts, bulletin)
+        and not newer_full_arrived_whole(parts, bulletin.sequence))
   }
 
   require every mention in mentions { mention.run == row.run and comes_from(mention, parts) }
@@ -269,7 +318,8 @@ proof fn ended_by_own_mentions(
 
   // The row cites the newest complete bulletin, so just those below it are superseded.
   prove every bulletin: Header {
-    newer_arrived_whole(parts, bulletin) == (bulletin.sequence < row.bulletin.sequence)
+    newer_full_arrived_whole(parts, bulletin.sequence)
+      == (bulletin.sequence < row.bulletin.sequence)
   }
 }
 
@@ -306,8 +356,9 @@ pub fn rows(parts: [Part], now: Moment) -> List<Row> {
       _rest.has(name) or any row in decided { row.run == name }
     }
 
-    proof judged_by_own_mentions(parts, run, mentions, arrivals, now)
-    var row = decide(mentions, arrivals, now)
+    cutoff = cutoff_for(mentions, arrivals)
+    proof judged_by_own_mentions(parts, run, mentions, arrivals, cutoff, now)
+    var row = decide(mentions, arrivals, cutoff, now)
     if row.status == :open {
       row.awaiting = newest_silent(awaited, mentions)
       proof ended_by_own_mentions(parts, row, mentions, awaited)
@@ -370,6 +421,7 @@ spec fn look_alike(a: Row, b: Row) -> Bool {
   a.run == b.run
     and a.status == b.status
     and a.bulletin.sequence == b.bulletin.sequence
+    and a.bulletin.kind == b.bulletin.kind
     and a.bulletin.expires == b.bulletin.expires
     and a.awaiting == b.awaiting
 }
@@ -421,8 +473,8 @@ proof fn is_right_in_any_order(row: Row, parts: [Part], jumbled: [Part], now: Mo
     arrived_whole(parts, bulletin) == arrived_whole(jumbled, bulletin)
   }
 
-  prove every bulletin: Header {
-    newer_arrived_whole(parts, bulletin) == newer_arrived_whole(jumbled, bulletin)
+  prove every sequence: Sequence {
+    is_superseded_for(parts, sequence, row.run) == is_superseded_for(jumbled, sequence, row.run)
   }
 }
 

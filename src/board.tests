@@ -16,11 +16,26 @@ fn piece(
     Entry { state: if word.starts_with("+") { :open } else { :closed }, run: word[1..] }
   })
 
-  Part { header: Header { sequence, part_count: of, expires: hour(until), tag }, number, entries }
+  header = Header { sequence, kind: :full, part_count: of, expires: hour(until), tag }
+  Part { header, number, entries }
 }
 
 fn whole(sequence: Sequence, until: Int, says: Str) -> Part { piece(sequence, 1, 1, until, says) }
 fn half(sequence: Sequence, until: Int, says: Str) -> Part { piece(sequence, 1, 2, until, says) }
+
+fn Part.as_update(self) -> Part { Part { ..self, header: Header { ..@header, kind: :update } } }
+
+fn update(sequence: Sequence, until: Int, says: Str) -> Part {
+  whole(sequence, until, says).as_update()
+}
+
+fn half_update(sequence: Sequence, until: Int, says: Str) -> Part {
+  half(sequence, until, says).as_update()
+}
+
+fn label(kind: Kind, sequence: Sequence) -> Text {
+  if kind == :update { "u{sequence}" } else { "{sequence}" }
+}
 
 fn shown(parts: [Part], at: Int) -> Text {
   rows(parts, hour(at))
@@ -32,7 +47,7 @@ fn shown(parts: [Part], at: Int) -> Text {
       }
 
       ending = row.awaiting.map(sequence => " but {sequence}") else ""
-      "{row.run} {word} {row.bulletin.sequence}{ending}"
+      "{row.run} {word} {label(row.bulletin.kind, row.bulletin.sequence)}{ending}"
     })
     .join(", ")
 }
@@ -103,10 +118,59 @@ test "only an open row awaits a bulletin" {
   expect shown(parts, at: 12) == "a expired 1, b expired 1, c incomplete 2"
 }
 
+test "a complete update replaces the older word on just the runs that it names" {
+  parts = [whole(1, until: 16, says: "+a -b +c -d"), update(2, until: 12, says: "-a +b")]
+  expect shown(parts, at: 9) == "a closed u2, b open u2, c open 1, d closed 1"
+  expect shown(parts, at: 12) == "a expired u2, b expired u2, c open 1, d closed 1"
+}
+
+test "one part of an update closes a run, but opening takes them all" {
+  parts = [whole(1, until: 16, says: "+a -b"), half_update(2, until: 16, says: "-a +b")]
+  expect shown(parts, at: 9) == "a closed u2, b closed 1"
+  expect shown(parts + [piece(2, 2, of: 2, until: 16, says: "+c").as_update()], at: 9)
+    == "a closed u2, b open u2, c open u2"
+}
+
+test "an older closure outlasts an update's only if that update is incomplete" {
+  older = whole(1, until: 16, says: "-a")
+  expect shown([older, half_update(2, until: 12, says: "-a")], at: 13) == "a closed 1"
+  expect shown([older, update(2, until: 12, says: "-a")], at: 13) == "a expired u2"
+}
+
+test "updates count without a full bulletin, until a higher one is complete" {
+  parts = [update(0, until: 16, says: "-a -b"), update(1, until: 16, says: "+a +c")]
+  expect shown(parts, at: 9) == "a open u1, b closed u0, c open u1"
+  expect shown(parts + [whole(5, until: 16, says: "+b")], at: 9)
+    == "a superseded u1, b open 5, c superseded u1"
+}
+
+test "an update can't open a run that's closed under the same number" {
+  parts = [half(1, until: 12, says: "-a"), update(1, until: 16, says: "+a")]
+  expect shown(parts, at: 9) == "a closed 1"
+  expect shown(parts, at: 12) == "a expired 1"
+}
+
+test "a full bulletin is cited before an update only if all else is equal" {
+  full = whole(1, until: 12, says: "-a +b")
+  tied = update(1, until: 12, says: "-a +b")
+  parts = each([full, tied], [tied, full])
+  expect shown(parts, at: 9) == "a closed 1, b open 1"
+  expect shown(parts, at: 12) == "a expired 1, b expired 1"
+  expect shown([full, update(1, until: 13, says: "-a +b")], at: 9) == "a closed u1, b open u1"
+  expect shown([full, update(1, until: 11, says: "-b")], at: 12) == "a expired 1, b expired u1"
+}
+
 // These are small, so that generated parts often share a bulletin or a run.
 type Small = Int where 1 <= it <= 3
 type Run = a | b
-data Sketch { sequence: Small, position: Position, until: Small, entries: List<(State, Run)> }
+
+data Sketch {
+  kind: Kind,
+  sequence: Small,
+  position: Position,
+  until: Small,
+  entries: List<(State, Run)>,
+}
 
 table Position | number: Positive | count: Positive {
   only         | 1                | 1
@@ -116,7 +180,8 @@ table Position | number: Positive | count: Positive {
 
 fn Sketch.build(self) -> Part {
   says = @entries.map(((state, run)) => "{if state == :open { "+" } else { "-" }}{run.name}")
-  piece(@sequence, @position.number, @position.count, @until, says.join(" "))
+  built = piece(@sequence, @position.number, @position.count, @until, says.join(" "))
+  if @kind == :update { built.as_update() } else { built }
 }
 
 test "order and repeats don't change the board" (sketches: List<Sketch>, at: Small, seed: u64) {
@@ -128,6 +193,13 @@ test "order and repeats don't change the board" (sketches: List<Sketch>, at: Sma
   expect rows(jumbled, hour(at)).map(visible) == rows(parts, hour(at)).map(visible)
 }
 
-fn visible(row: Row) -> (Text, Status, Int, Moment, Int?) {
-  (row.run, row.status, row.bulletin.sequence, row.bulletin.expires, row.awaiting)
+fn visible(row: Row) -> (Text, Status, Kind, Int, Moment, Int?) {
+  (
+    row.run,
+    row.status,
+    row.bulletin.kind,
+    row.bulletin.sequence,
+    row.bulletin.expires,
+    row.awaiting,
+  )
 }

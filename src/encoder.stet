@@ -54,8 +54,13 @@ pub fn split(sequence: Sequence, expires: Expiry, entries: [Entry]) -> List<Part
   claim every index, sent in result {
     sent.number == index + 1
       and sent.entries.size > 0
-      and sent.header
-        == Header { sequence, part_count: result.size, expires, tag: result[0].header.tag }
+      and sent.header == Header {
+        sequence,
+        kind: :full,
+        part_count: result.size,
+        expires,
+        tag: result[0].header.tag,
+      }
   }
 
   claim result[0].header.tag == layout.tag_for(result.flat_map(sent => sent.entries))
@@ -64,7 +69,14 @@ pub fn split(sequence: Sequence, expires: Expiry, entries: [Entry]) -> List<Part
 
   // The count of parts isn't known until they're packed, but it's at most the count of entries.
   groups = pack(ordered, wire.room_for_entries(sequence, entries.size))
-  header = Header { sequence, part_count: groups.size, expires, tag: wire.tag_of(ordered) }
+  header = Header {
+    sequence,
+    kind: :full,
+    part_count: groups.size,
+    expires,
+    tag: wire.tag_of(ordered),
+  }
+
   parts =
     List.filled_by(groups.size, index => Part { header, number: index + 1, entries: groups[index] })
   proof flat_map_same(parts, sent => sent.entries, groups, group => group)
@@ -109,7 +121,7 @@ pub proof fn whole_bulletin_is_shown(
     parts[number - 1].number == number and rules.has_part(parts, header, number)
   }
 
-  prove rules.arrived_whole(parts, header) and rules.in_force(parts, header, now)
+  prove rules.arrived_whole(parts, header) and rules.in_force(parts, header, entry.run, now)
   parts_carry_just_the_entries(parts, entries)
   prove rules.bulletin_says(parts, header, entry.state, entry.run)
   prove if entry.state == :open {

@@ -4,7 +4,11 @@ import codec
 import crc
 import time
 import ./runs { Entry }
-import ./wire { Expiry, Header, Part }
+import ./wire { Expiry, Header, Kind, Part }
+
+pub spec fn version_field(kind: Kind) -> [u8] {
+  if kind == :update { "PU1".bytes } else { "PS1".bytes }
+}
 
 pub spec fn hex_field(value: u32) -> [u8] {
   claim result.size == 8 and every c in result { c is '0'..='9' | 'a'..='f' }
@@ -50,7 +54,7 @@ pub spec fn spell_header(fields: [[u8]], header: Header, number: Int) -> Bool {
 // The fields are all those before the checksum.
 pub spec fn spell_part(fields: [[u8]], meant: Part) -> Bool {
   fields.size == 5 + meant.entries.size
-    and fields[0] == "PS1"
+    and fields[0] == version_field(meant.header.kind)
     and spell_header(fields[1..5], meant.header, meant.number)
     and every at, entry in meant.entries { fields[5 + at] == entry_field(entry) }
 }

@@ -255,6 +255,72 @@ test "an open row names an incomplete bulletin of its own number, but no lower" 
   })
 }
 
+// Bulletin 42 closes Chute and Gully, and opens the rest. Updates follow it.
+const full_42 =
+  "PS1 42 1/1 2027-01-06T16:00:00Z 8313a1ad -chute -gully +bowl +glade +ridge a9fc3240"
+
+const ridge_closed_43 = "PU1 43 1/1 2027-01-06T12:00:00Z 7465f067 -ridge 3386cc4a"
+const meadow_opened_45 = "PU1 45 1/1 2027-01-06T16:00:00Z 5416548d +meadow 52a7c477"
+
+fn printed(rows: Str) -> CommandResult { CommandResult { stdout: "{rows}\n" } }
+
+test "an update closes one run, and leaves the others as they were" with scenarios {
+  with_tool(() => {
+    expect status_at("10:00", "{full_42}\n{ridge_closed_43}\n") == printed("""
+      bowl   open    bulletin 42 expires 2027-01-06T16:00:00Z
+      chute  closed  bulletin 42 expires 2027-01-06T16:00:00Z
+      glade  open    bulletin 42 expires 2027-01-06T16:00:00Z
+      gully  closed  bulletin 42 expires 2027-01-06T16:00:00Z
+      ridge  closed  update 43 expires 2027-01-06T12:00:00Z
+      """)
+  })
+}
+
+test "an update reopens runs that a bulletin or an update closed" with scenarios {
+  with_tool(() => {
+    reopening = "PU1 44 1/1 2027-01-06T16:00:00Z e7c78212 +chute +ridge 59e1b55c"
+    expect status_at("10:00", "{reopening}\n{ridge_closed_43}\n{full_42}\n") == printed("""
+      bowl   open    bulletin 42 expires 2027-01-06T16:00:00Z
+      chute  open    update 44 expires 2027-01-06T16:00:00Z
+      glade  open    bulletin 42 expires 2027-01-06T16:00:00Z
+      gully  closed  bulletin 42 expires 2027-01-06T16:00:00Z
+      ridge  open    update 44 expires 2027-01-06T16:00:00Z
+      """)
+  })
+}
+
+test "the older word on a run doesn't come back when its update expires" with scenarios {
+  with_tool(() => {
+    update = "PU1 43 1/1 2027-01-06T12:00:00Z 587bbde9 -ridge +chute +glade 180d45cf"
+    expect status_at("12:00", "{full_42}\n{update}\n") == printed("""
+      bowl   open     bulletin 42 expires 2027-01-06T16:00:00Z
+      chute  unknown  update 43 expired 2027-01-06T12:00:00Z
+      glade  unknown  update 43 expired 2027-01-06T12:00:00Z
+      gully  closed   bulletin 42 expires 2027-01-06T16:00:00Z
+      ridge  unknown  update 43 expired 2027-01-06T12:00:00Z
+      """)
+  })
+}
+
+test "a complete full bulletin supersedes the updates below it" with scenarios {
+  with_tool(() => {
+    input = """
+      {full_42}
+      PU1 43 1/1 2027-01-06T16:00:00Z 10a8624e -gully -ridge 1da62cd0
+      {meadow_opened_45}
+      PS1 50 1/1 2027-01-06T16:00:00Z a275a02b -chute +bowl +glade +ridge 17be3c73
+      """
+    expect status_at("10:00", input) == printed("""
+      bowl    open     bulletin 50 expires 2027-01-06T16:00:00Z
+      chute   closed   bulletin 50 expires 2027-01-06T16:00:00Z
+      glade   open     bulletin 50 expires 2027-01-06T16:00:00Z
+      gully   unknown  update 43 is superseded
+      meadow  unknown  update 45 is superseded
+      ridge   open     bulletin 50 expires 2027-01-06T16:00:00Z
+      """)
+  })
+}
+
 test "a damaged part is reported, and the bulletin then only closes runs" with scenarios {
   with_tool(() => {
     outcome = status_at("09:00", morning_2.replace("keg", "kog") + morning_1)

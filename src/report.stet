@@ -2,10 +2,17 @@
 import unicode
 import ./assembly { Assembly, Gap }
 import ./board { Row }
-import ./wire { Header }
+import ./wire { Header, Kind, Sequence }
+
+fn title(kind: Kind, sequence: Sequence) -> Text {
+  match kind {
+    :full => "bulletin {sequence}"
+    :update => "update {sequence}"
+  }
+}
 
 fn cells(row: Row) -> List<Text> {
-  bulletin = "bulletin {row.bulletin.sequence}"
+  bulletin = title(row.bulletin.kind, row.bulletin.sequence)
   expires = wire.expiry_text(row.bulletin.expires)
   ending = row.awaiting.map(sequence => ", but bulletin {sequence} is incomplete") else ""
   match row.status {

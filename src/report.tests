@@ -14,7 +14,7 @@ fn numbers_in(list: Str) -> List<Int> {
 }
 
 test "whichever of 11 parts are lost, the warning lists just those" {
-  header = Header { sequence: 7, part_count: 11, expires: Moment.epoch(), tag: 0 }
+  header = Header { sequence: 7, kind: :full, part_count: 11, expires: Moment.epoch(), tag: 0 }
   for pattern in 1..2047 {
     var lost = List<Int>(), parts = List<Part>()
     for index in 0..11 {

@@ -26,9 +26,11 @@ pub spec fn arrived_partly(parts: [Part], bulletin: Header) -> Bool {
   not arrived_whole(parts, bulletin) and any received in parts { received.header == bulletin }
 }
 
-pub spec fn newer_arrived_whole(parts: [Part], bulletin: Header) -> Bool {
+pub spec fn newer_full_arrived_whole(parts: [Part], sequence: Int) -> Bool {
   any newer in parts {
-    newer.header.sequence > bulletin.sequence and arrived_whole(parts, newer.header)
+    newer.header.kind == :full
+      and newer.header.sequence > sequence
+      and arrived_whole(parts, newer.header)
   }
 }
 
@@ -36,20 +38,33 @@ pub spec fn says(received: Part, state: State, run: Str) -> Bool {
   any entry in received.entries { entry.state == state and entry.run == run }
 }
 
-pub spec fn in_force(parts: [Part], bulletin: Header, now: Moment) -> Bool {
-  now < bulletin.expires and not newer_arrived_whole(parts, bulletin)
+pub spec fn names(received: Part, run: Str) -> Bool {
+  says(received, :open, run) or says(received, :closed, run)
+}
+
+// What's numbered `sequence` no longer counts for this run.
+pub spec fn is_superseded_for(parts: [Part], sequence: Int, run: Str) -> Bool {
+  any newer in parts {
+    (newer.header.kind == :full or names(newer, run))
+      and newer.header.sequence > sequence
+      and arrived_whole(parts, newer.header)
+  }
+}
+
+pub spec fn in_force(parts: [Part], bulletin: Header, run: Str, now: Moment) -> Bool {
+  now < bulletin.expires and not is_superseded_for(parts, bulletin.sequence, run)
 }
 
 pub spec fn must_be_closed(parts: [Part], run: Str, now: Moment) -> Bool {
   any closure in parts {
-    says(closure, :closed, run) and in_force(parts, closure.header, now)
+    says(closure, :closed, run) and in_force(parts, closure.header, run, now)
   }
 }
 
 pub spec fn may_be_open(parts: [Part], run: Str, now: Moment) -> Bool {
   any opening in parts {
     says(opening, :open, run)
-      and in_force(parts, opening.header, now)
+      and in_force(parts, opening.header, run, now)
       and arrived_whole(parts, opening.header)
       and every closure in parts {
         not says(closure, :closed, run) or closure.header.sequence < opening.header.sequence
@@ -61,17 +76,24 @@ pub spec fn bulletin_says(parts: [Part], bulletin: Header, state: State, run: St
   any received in parts { received.header == bulletin and says(received, state, run) }
 }
 
-// Of two bulletins with one number, the one that lasts longer counts as the later.
+// Of two bulletins with one number, the one that lasts longer counts as the later. If they last as
+// long, a full one does.
 spec fn is_no_later(a: Header, b: Header) -> Bool {
-  a.sequence < b.sequence or (a.sequence == b.sequence and a.expires <= b.expires)
+  if a.sequence != b.sequence {
+    a.sequence < b.sequence
+  } else if a.expires != b.expires {
+    a.expires < b.expires
+  } else {
+    a.kind == :update or b.kind == :full
+  }
 }
 
 // The bulletin is the latest of the current ones that close the run.
 pub spec fn is_latest_closure(parts: [Part], bulletin: Header, run: Str, now: Moment) -> Bool {
   bulletin_says(parts, bulletin, :closed, run)
-    and in_force(parts, bulletin, now)
+    and in_force(parts, bulletin, run, now)
     and every other in parts {
-      if says(other, :closed, run) and in_force(parts, other.header, now) {
+      if says(other, :closed, run) and in_force(parts, other.header, run, now) {
         is_no_later(other.header, bulletin)
       }
     }
@@ -80,10 +102,10 @@ pub spec fn is_latest_closure(parts: [Part], bulletin: Header, run: Str, now: Mo
 // The bulletin is the latest of the current, complete ones that open the run.
 pub spec fn is_latest_opening(parts: [Part], bulletin: Header, run: Str, now: Moment) -> Bool {
   bulletin_says(parts, bulletin, :open, run)
-    and in_force(parts, bulletin, now)
+    and in_force(parts, bulletin, run, now)
     and arrived_whole(parts, bulletin)
     and every other in parts {
-      if says(other, :open, run) and in_force(parts, other.header, now) {
+      if says(other, :open, run) and in_force(parts, other.header, run, now) {
         not arrived_whole(parts, other.header) or is_no_later(other.header, bulletin)
       }
     }

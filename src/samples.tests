@@ -2,7 +2,7 @@
 import random { Rng }
 import time
 import ./runs { Entry, State }
-import ./wire { Header, Part, Positive, Sequence }
+import ./wire { Header, Kind, Part, Positive, Sequence }
 
 const alphabet = "a-0bcdefghijklmnopqrstuvwxy123456789z"
 
@@ -19,6 +19,7 @@ pub type Seconds = Int where time.min_millis / 1000 <= it <= time.max_millis / 1
 
 pub data DrawnPart {
   sequence: Sequence,
+  kind: Kind,
   position: (Positive, Positive),
   expires: Seconds,
   tag: u32,
@@ -29,7 +30,7 @@ pub data DrawnPart {
 pub fn DrawnPart.build(self) -> Part {
   (a, b) = @position
   expires = Moment.from_seconds(@expires)
-  header = Header { sequence: @sequence, part_count: max(a, b), expires, tag: @tag }
+  header = Header { sequence: @sequence, kind: @kind, part_count: max(a, b), expires, tag: @tag }
   var built = Part { header, number: min(a, b), entries: @entries.map(entry => entry.build()) }
   while built.line().size > 160 { _ = built.entries.pop() }
   built

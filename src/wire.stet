@@ -10,7 +10,8 @@ import ./runs { Entry, RunName }
 
 pub const max_line_size = 160
 
-const version = "PS1"
+// A full bulletin speaks for the whole mountain, and an update only for the runs that it names.
+pub type Kind = full | update
 
 pub type Sequence = Int where it >= 0, "can't be negative"
 pub type Positive = Int where it >= 1
@@ -18,15 +19,22 @@ pub type Positive = Int where it >= 1
 pub type Expiry = Moment where is_writable(it), "has to be a whole second, in the years 0 to 9999"
 
 // What every part says about its bulletin. Parts with equal headers belong together.
-pub data Header { sequence: Sequence, part_count: Positive, expires: Expiry, tag: u32 }
-
-pub Header is Ordered
+pub data Header { sequence: Sequence, kind: Kind, part_count: Positive, expires: Expiry, tag: u32 }
 
 pub data Part { header: Header, number: Positive, entries: List<Entry> }
   where number <= header.part_count
 
 fn is_writable(moment: Moment) -> Bool {
   moment.micros() % 1_000_000 == 0 and time.min_millis <= moment.ms() <= time.max_millis
+}
+
+fn version_text(kind: Kind) -> Str {
+  claim result == layout.version_field(kind)
+
+  match kind {
+    :full => "PS1"
+    :update => "PU1"
+  }
 }
 
 pub fn expiry_text(expires: Expiry) -> Text {
@@ -111,7 +119,8 @@ pub fn Part.line(self) -> Text {
     == frame_size(@header.sequence, @number, @header.part_count) + total_size(@entries)
   claim layout.spells(result, self)
 
-  Header { sequence, part_count, expires, tag } = @header
+  Header { sequence, kind, part_count, expires, tag } = @header
+  version = version_text(kind)
   head = "{version} {sequence} {@number}/{part_count} {expiry_text(expires)} {hex_text(tag)}"
   body = head + entries_text(@entries)
   prove head == head_of(@header, @number)
@@ -136,6 +145,12 @@ fn verified_body(line: [u8]) -> Str? {
   if try stated == checksum(body) { body } else { none }
 }
 
+table parse_version(field: Str) -> Kind? {
+  "PS1" => :full
+  "PU1" => :update
+  else  => none
+}
+
 fn parse_expiry(field: Str) -> Expiry? {
   claim every meant: Expiry { (result == some(meant)) == (field == expiry_field(meant)) }
 
@@ -154,15 +169,17 @@ fn parse_tag(field: Str) -> u32? {
 fn parse_positive(field: Str) -> Positive? { Positive.of(try field.parse_digits(10)) }
 
 // Returns the header, and the part's number.
-fn parse_header(fields: [Str]) -> (Header, Positive)? {
+fn parse_header(kind: Kind, fields: [Str]) -> (Header, Positive)? {
   claim every meant: (Header, Positive) {
-    (result == some(meant)) == layout.spell_header(fields, meant.0, meant.1)
+    (result == some(meant))
+      == (meant.0.kind == kind and layout.spell_header(fields, meant.0, meant.1))
   }
 
   [sequence, position, expires, tag] = fields else return none
   (number, part_count) = position.cut('/')
   header = Header {
     sequence: try Sequence.of(try sequence.parse_digits(10)),
+    kind,
     part_count: try parse_positive(try part_count),
     expires: try parse_expiry(expires),
     tag: try parse_tag(tag),
@@ -195,10 +212,10 @@ pub fn Part.parse(line: [u8]) -> Part {
   if line.size > max_line_size { fail Rejection.too_long }
   body = verified_body(line) else fail Rejection.bad_checksum
   fields = body.split(' ').list()
-  if fields.first() != version { fail Rejection.unknown_format }
+  kind = parse_version(fields[0]) else fail Rejection.unknown_format
 
   if fields.size < 5 { fail Rejection.bad_header }
-  (header, number) = parse_header(fields[1..5]) else fail Rejection.bad_header
+  (header, number) = parse_header(kind, fields[1..5]) else fail Rejection.bad_header
   if number > header.part_count { fail Rejection.bad_header }
 
   entries = fields[5..].map(field => parse_entry(field) else fail Rejection.bad_entry)

@@ -6,7 +6,7 @@ const sample = "PS1 42 2/3 2027-01-06T16:00:00Z 00c0ffee -north-face +bunny-hill
 fn sample_part() -> Part {
   expires = time.parse("2027-01-06T16:00:00Z") else panic("a valid time")
   Part {
-    header: Header { sequence: 42, part_count: 3, expires, tag: 0xc0ffee },
+    header: Header { sequence: 42, kind: :full, part_count: 3, expires, tag: 0xc0ffee },
     number: 2,
     entries: [
       Entry { state: :closed, run: "north-face" },
@@ -27,8 +27,19 @@ test "a part is written and read as FORMAT.md says" {
   expect Part.parse(sample) == sample_part()
 }
 
+test "an update's part begins PU1, which its checksum covers" {
+  line = "PU1 42 2/3 2027-01-06T16:00:00Z 00c0ffee -north-face +bunny-hill 59ba2788"
+  update = Part { ..sample_part(), header: Header { ..sample_part().header, kind: :update } }
+  expect update.line() == line
+  expect Part.parse(line) == update
+  expect Part.parse(
+    each(line.replace("PU1", "PS1"), sample.replace("PS1", "PU1"))
+  ) fails :bad_checksum
+}
+
 test "any header reads back" (sequence: Sequence, a: Positive, b: Positive, at: Seconds, tag: u32) {
-  header = Header { sequence, part_count: max(a, b), expires: Moment.from_seconds(at), tag }
+  (kind, expires) = (each(Kind.all), Moment.from_seconds(at))
+  header = Header { sequence, kind, part_count: max(a, b), expires, tag }
   sent = Part { ..sample_part(), header, number: min(a, b) }
   expect Part.parse(sent.line()) == sent
 }
@@ -107,8 +118,9 @@ test "160 characters are accepted, and 161 aren't" {
 }
 
 test "another version is rejected, even with a good checksum" {
+  version = each("PS2", "PU2", "pu1", "")
   expect Part.parse(
-    with_checksum("PS2 1 1/1 2027-01-06T16:00:00Z 00000000 +a")
+    with_checksum("{version} 1 1/1 2027-01-06T16:00:00Z 00000000 +a")
   ) fails :unknown_format
 }
 

@@ -19,7 +19,7 @@ proof fn each_entry_is_a_field(head: [u8], entries: [Entry]) {
 }
 
 spec fn head_of(header: Header, number: Positive) -> [u8] {
-  "PS1".bytes
+  layout.version_field(header.kind)
     + [' ']
     + decimal(header.sequence)
     + [' ']
@@ -33,12 +33,13 @@ spec fn head_of(header: Header, number: Positive) -> [u8] {
 proof fn head_has_five_fields(header: Header, number: Positive) {
   spec fields = head_of(header, number).parts(' ')
   claim fields.size == 5
-    and fields[0] == "PS1"
+    and fields[0] == layout.version_field(header.kind)
     and layout.spell_header(fields[1..5], header, number)
 
+  version = layout.version_field(header.kind)
   sequence = decimal(header.sequence)
   position = decimal(number) + ['/'] + decimal(header.part_count)
-  five_fields("PS1", sequence, position, expiry_field(header.expires), hex_field(header.tag))
+  five_fields(version, sequence, position, expiry_field(header.expires), hex_field(header.tag))
   number_reads_back(header.sequence, 0)
   number_reads_back(number, 0)
   number_reads_back(header.part_count, 0)
