@@ -173,6 +173,11 @@ pub fn Arrivals.is_complete(self, bulletin: Header) -> Bool { @complete.has(bull
 
 fn Arrivals.is_superseded(self, bulletin: Header) -> Bool { bulletin.sequence < @cutoff }
 
+// Under one number, the updates come before the full bulletins.
+pub spec fn is_in_order(a: Header, b: Header) -> Bool {
+  a.sequence < b.sequence or (a.sequence == b.sequence and (a.kind == :update or b.kind == :full))
+}
+
 // Returns the incomplete bulletins that still matter, oldest first. One that has expired is among
 // them, since a closure in its missing parts would hold back an older opening.
 pub fn Arrivals.awaited(self) -> List<(Header, Assembly)> {
@@ -187,7 +192,7 @@ pub fn Arrivals.awaited(self) -> List<(Header, Assembly)> {
   }
 
   claim result.all_distinct(pair => pair.0)
-  claim every at in 1..result.size { result[at - 1].0.sequence <= result[at].0.sequence }
+  claim every at in 1..result.size { is_in_order(result[at - 1].0, result[at].0) }
 
   @incomplete
     .filter((header, _) => not @is_superseded(header))

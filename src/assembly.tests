@@ -48,3 +48,11 @@ test "an incomplete bulletin is awaited until a newer one is complete" {
   awaited = Arrivals.of(parts + numbered(header, [1, 2])).awaited()
   expect awaited.map(((bulletin, _)) => bulletin.sequence) == [8, 9]
 }
+
+test "only a higher full bulletin stops either kind from being awaited" {
+  partial = numbered(Header { ..header, kind: each(:full, :update) }, [1])
+  update = numbered(Header { ..header, sequence: 8, kind: :update }, [1, 2])
+  full = numbered(Header { ..header, sequence: 8 }, [1, 2])
+  expect Arrivals.of(partial + update).awaited().size == 1
+  expect Arrivals.of(partial + full).awaited().is_empty()
+}

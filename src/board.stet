@@ -1,5 +1,5 @@
 // Decides each run's status from the valid parts that have arrived.
-import ./assembly { Arrivals, Assembly }
+import ./assembly { Arrivals, Assembly, is_in_order }
 import ./rules {
   arrived_whole, is_superseded_for, may_be_open, must_be_closed, newer_full_arrived_whole, says,
 }
@@ -12,14 +12,10 @@ pub type Status = open | closed | unknown(Doubt)
 pub type Doubt = expired | superseded | incomplete
 
 // A run's status, and the bulletin that it rests on.
-pub data Row {
-  run: RunName,
-  status: Status,
-  bulletin: Header,
+pub data Row { run: RunName, status: Status, bulletin: Header, ending: Ending? = none }
 
-  // For an open run, the number of the newest bulletin whose missing parts might close it.
-  awaiting: Sequence? = none,
-}
+// For an open run, the newest bulletin whose missing parts might close it.
+pub data Ending { sequence: Sequence, kind: Kind }
 
 // What one bulletin says about a run.
 data Mention { run: RunName, state: State, bulletin: Header }
@@ -118,7 +114,7 @@ spec fn rests_on(
 // `mentions` is all that has been said about one run.
 fn decide(mentions: [Mention], arrivals: Arrivals, cutoff: Sequence, now: Moment) -> Row {
   require not mentions.is_empty()
-  claim result.awaiting is none
+  claim result.ending is none
   claim any mention in mentions { rests_on(result, mention, mentions, arrivals, cutoff, now) }
   claim (result.status == :closed) == has_current_closure(mentions, cutoff, now)
   claim (result.status == :open)
@@ -165,24 +161,20 @@ spec fn opens(mentions: [Mention], bulletin: Header) -> Bool {
 }
 
 spec fn is_newest_silent(
-  named: Sequence?,
+  named: Header?,
   awaited: [(Header, Assembly)],
   mentions: [Mention],
 ) -> Bool {
   (named is not some(newest)
-      or any pair in awaited { not opens(mentions, pair.0) and pair.0.sequence == newest })
+      or (not opens(mentions, newest) and any pair in awaited { pair.0 == newest }))
     and every pair in awaited {
-      opens(mentions, pair.0) or (named is some(newest) and pair.0.sequence <= newest)
+      opens(mentions, pair.0) or (named is some(newest) and is_in_order(pair.0, newest))
     }
 }
 
-// Returns the number of the newest awaited bulletin that has yet to open the run. It's never below
-// the one that an open row cites, since that one is complete, and so supersedes all that are.
-fn newest_silent(awaited: [(Header, Assembly)], mentions: [Mention]) -> Sequence? {
-  proved require every at in 1..awaited.size {
-    awaited[at - 1].0.sequence <= awaited[at].0.sequence
-  }
-
+// Returns the newest awaited bulletin that has yet to open the run.
+fn newest_silent(awaited: [(Header, Assembly)], mentions: [Mention]) -> Header? {
+  proved require every at in 1..awaited.size { is_in_order(awaited[at - 1].0, awaited[at].0) }
   claim is_newest_silent(result, awaited, mentions)
 
   if awaited.is_empty() { return none }
@@ -190,7 +182,14 @@ fn newest_silent(awaited: [(Header, Assembly)], mentions: [Mention]) -> Sequence
   // With a Set, the search costs no more than the run's own mentions, however many are awaited.
   openers = Set.of(mentions.filter(mention => mention.state == :open).map(it => it.bulletin))
   (silent, _) = try awaited.last_where(((bulletin, _)) => not openers.has(bulletin))
-  silent.sequence
+  silent
+}
+
+// Returns the ending for an open row that cites this number. Bulletins below it are still awaited
+// if it's an update's, but they can't close the run.
+fn ending_for(cited: Sequence, silent: Header?) -> Ending? {
+  Header { sequence, kind, .. } = try silent
+  if sequence >= cited { Ending { sequence, kind } } else { none }
 }
 
 spec fn comes_from(mention: Mention, parts: [Part]) -> Bool {
@@ -285,9 +284,9 @@ spec fn gives_true_reason(row: Row, parts: [Part], now: Moment) -> Bool {
 
 spec fn has_right_ending(row: Row, parts: [Part]) -> Bool {
   if row.status == :open {
-    rules.is_highest_yet_to_open(parts, row.awaiting, row.run, row.bulletin.sequence)
+    rules.is_highest_ending(parts, row.ending, row.run, row.bulletin.sequence)
   } else {
-    row.awaiting is none
+    row.ending is none
   }
 }
 
@@ -297,6 +296,7 @@ proof fn ended_by_own_mentions(
   row: Row,
   mentions: [Mention],
   awaited: [(Header, Assembly)],
+  silent: Header?,
 ) {
   require arrived_whole(parts, row.bulletin),
     not newer_full_arrived_whole(parts, row.bulletin.sequence)
@@ -313,14 +313,9 @@ proof fn ended_by_own_mentions(
     }
   }
 
-  require is_newest_silent(row.awaiting, awaited, mentions)
-  claim rules.is_highest_yet_to_open(parts, row.awaiting, row.run, row.bulletin.sequence)
-
-  // The row cites the newest complete bulletin, so just those below it are superseded.
-  prove every bulletin: Header {
-    newer_full_arrived_whole(parts, bulletin.sequence)
-      == (bulletin.sequence < row.bulletin.sequence)
-  }
+  require is_newest_silent(silent, awaited, mentions)
+  require row.ending == ending_for(row.bulletin.sequence, silent)
+  claim rules.is_highest_ending(parts, row.ending, row.run, row.bulletin.sequence)
 }
 
 // Returns a row for each run that a part names, in order of name.
@@ -360,8 +355,9 @@ pub fn rows(parts: [Part], now: Moment) -> List<Row> {
     proof judged_by_own_mentions(parts, run, mentions, arrivals, cutoff, now)
     var row = decide(mentions, arrivals, cutoff, now)
     if row.status == :open {
-      row.awaiting = newest_silent(awaited, mentions)
-      proof ended_by_own_mentions(parts, row, mentions, awaited)
+      silent = newest_silent(awaited, mentions)
+      row.ending = ending_for(row.bulletin.sequence, silent)
+      proof ended_by_own_mentions(parts, row, mentions, awaited, silent)
     }
 
     decided.push(row)
@@ -395,7 +391,7 @@ pub proof fn lost_closure_is_flagged(parts: [Part], closure: Part, run: RunName,
   }
 
   claim every row in rows(parts, now) {
-    if row.run == run and row.status == :open and row.awaiting is none {
+    if row.run == run and row.status == :open and row.ending is none {
       row.bulletin.sequence > closure.header.sequence
     }
   }
@@ -423,7 +419,7 @@ spec fn look_alike(a: Row, b: Row) -> Bool {
     and a.bulletin.sequence == b.bulletin.sequence
     and a.bulletin.kind == b.bulletin.kind
     and a.bulletin.expires == b.bulletin.expires
-    and a.awaiting == b.awaiting
+    and a.ending == b.ending
 }
 
 // Nothing that a row shows depends on the order of the parts, or on how often each arrived.

@@ -46,7 +46,7 @@ fn shown(parts: [Part], at: Int) -> Text {
         :unknown(doubt) => doubt.name
       }
 
-      ending = row.awaiting.map(sequence => " but {sequence}") else ""
+      ending = row.ending.map(it => " but {label(it.kind, it.sequence)}") else ""
       "{row.run} {word} {label(row.bulletin.kind, row.bulletin.sequence)}{ending}"
     })
     .join(", ")
@@ -160,6 +160,20 @@ test "a full bulletin is cited before an update only if all else is equal" {
   expect shown([full, update(1, until: 11, says: "-b")], at: 12) == "a expired 1, b expired u1"
 }
 
+test "an incomplete update gives an ending to the rows that don't cite a higher number" {
+  parts = [whole(1, until: 16, says: "+a +b +c"), half_update(2, until: 8, says: "+b")]
+  expect shown(parts, at: 9) == "a open 1 but u2, b open 1, c open 1 but u2"
+  expect shown(parts + [update(2, until: 16, says: "+a"), update(3, until: 16, says: "+c")], at: 9)
+    == "a open u2 but u2, b open 1, c open u3"
+}
+
+test "an ending names a full bulletin before an update of the same number" {
+  // Neither a later expiry nor a greater count of parts puts the update first.
+  rival = piece(2, 1, of: each(2, 3), until: each(15, 17), says: "+c").as_update()
+  parts = [rival, whole(1, until: 16, says: "+a +b +c"), half(2, until: 16, says: "+b")]
+  expect shown(parts, at: 9) == "a open 1 but 2, b open 1 but u2, c open 1 but 2"
+}
+
 // These are small, so that generated parts often share a bulletin or a run.
 type Small = Int where 1 <= it <= 3
 type Run = a | b
@@ -193,13 +207,6 @@ test "order and repeats don't change the board" (sketches: List<Sketch>, at: Sma
   expect rows(jumbled, hour(at)).map(visible) == rows(parts, hour(at)).map(visible)
 }
 
-fn visible(row: Row) -> (Text, Status, Kind, Int, Moment, Int?) {
-  (
-    row.run,
-    row.status,
-    row.bulletin.kind,
-    row.bulletin.sequence,
-    row.bulletin.expires,
-    row.awaiting,
-  )
+fn visible(row: Row) -> (Text, Status, Kind, Int, Moment, Ending?) {
+  (row.run, row.status, row.bulletin.kind, row.bulletin.sequence, row.bulletin.expires, row.ending)
 }

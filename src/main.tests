@@ -321,6 +321,31 @@ test "a complete full bulletin supersedes the updates below it" with scenarios {
   })
 }
 
+test "an update and a full bulletin with one header don't complete each other" with scenarios {
+  with_tool(() => {
+    second = "PU1 43 2/2 2027-01-06T16:00:00Z a16ae0e8 +gully bc0413ce"
+    input = """
+      {full_42}
+      {second} PS1 43 1/2 2027-01-06T16:00:00Z a16ae0e8 -ridge +chute cc42d2e1
+      {second}
+      PU1 43 1/1 2027-01-06T16:00:00Z a02195cc -glade -ridge abf55530
+      """
+    outcome = status_at("10:00", input)
+    expect outcome.exit_code == 0
+    expect outcome.stderr.lines() == [
+      "piste: update 43 is incomplete: missing 1 of 2",
+      "piste: bulletin 43 is incomplete: missing 2 of 2",
+    ]
+    expect outcome.stdout.lines() == [
+      "bowl   open    bulletin 42 expires 2027-01-06T16:00:00Z, but bulletin 43 is incomplete",
+      "chute  closed  bulletin 42 expires 2027-01-06T16:00:00Z",
+      "glade  closed  update 43 expires 2027-01-06T16:00:00Z",
+      "gully  closed  bulletin 42 expires 2027-01-06T16:00:00Z",
+      "ridge  closed  bulletin 43 expires 2027-01-06T16:00:00Z",
+    ]
+  })
+}
+
 test "a damaged part is reported, and the bulletin then only closes runs" with scenarios {
   with_tool(() => {
     outcome = status_at("09:00", morning_2.replace("keg", "kog") + morning_1)

@@ -1,7 +1,7 @@
 // Words the board, and the warnings that go with it.
 import unicode
 import ./assembly { Assembly, Gap }
-import ./board { Row }
+import ./board { Ending, Row }
 import ./wire { Header, Kind, Sequence }
 
 fn title(kind: Kind, sequence: Sequence) -> Text {
@@ -11,10 +11,14 @@ fn title(kind: Kind, sequence: Sequence) -> Text {
   }
 }
 
+fn ending_text(ending: Ending) -> Text {
+  ", but {title(ending.kind, ending.sequence)} is incomplete"
+}
+
 fn cells(row: Row) -> List<Text> {
   bulletin = title(row.bulletin.kind, row.bulletin.sequence)
   expires = wire.expiry_text(row.bulletin.expires)
-  ending = row.awaiting.map(sequence => ", but bulletin {sequence} is incomplete") else ""
+  ending = row.ending.map(ending_text) else ""
   match row.status {
     :open => [row.run, "open", "{bulletin} expires {expires}{ending}"]
     :closed => [row.run, "closed", "{bulletin} expires {expires}"]
@@ -38,5 +42,5 @@ pub fn incomplete_warning(bulletin: Header, arrived: Assembly) -> Text {
   }
 
   if arrived.has_conflict { reasons.push("two versions of one part differ") }
-  "bulletin {bulletin.sequence} is incomplete: {reasons.join(", and ")}"
+  "{title(bulletin.kind, bulletin.sequence)} is incomplete: {reasons.join(", and ")}"
 }

@@ -1,7 +1,8 @@
 // FORMAT.md's rules for reading, in terms of nothing but the parts. None of this runs. The code in
 // assembly.stet and board.stet is proved to match it, so the two mustn't share helpers.
+import ./board { Ending }
 import ./runs { State }
-import ./wire { Header, Part, Sequence }
+import ./wire { Header, Part }
 
 pub spec fn has_part(parts: [Part], bulletin: Header, number: Int) -> Bool {
   any received in parts { received.header == bulletin and received.number == number }
@@ -132,14 +133,27 @@ pub spec fn has_yet_to_open(parts: [Part], bulletin: Header, run: Str, since: In
     and not bulletin_says(parts, bulletin, :open, run)
 }
 
-// `named` is the highest number of those bulletins, or none if there aren't any.
-pub spec fn is_highest_yet_to_open(parts: [Part], named: Sequence?, run: Str, since: Int) -> Bool {
-  (named is not some(highest) or any other in parts {
-    has_yet_to_open(parts, other.header, run, since) and other.header.sequence == highest
-  })
-    and every other in parts {
-      if has_yet_to_open(parts, other.header, run, since) {
-        named is some(highest) and other.header.sequence <= highest
-      }
+// The ending is true of a run whose open row cites the number `cited`.
+spec fn is_called_for(parts: [Part], ending: Ending, run: Str, cited: Int) -> Bool {
+  any other in parts {
+    has_yet_to_open(parts, other.header, run, cited)
+      and other.header.sequence == ending.sequence
+      and other.header.kind == ending.kind
+  }
+}
+
+// The ending names something higher than the bulletin, or as high and no less a full one.
+pub spec fn is_at_least(ending: Ending, bulletin: Header) -> Bool {
+  ending.sequence > bulletin.sequence
+    or (ending.sequence == bulletin.sequence
+      and (ending.kind == :full or ending.kind == bulletin.kind))
+}
+
+// `named` is the highest ending that's called for, or none if there aren't any.
+pub spec fn is_highest_ending(parts: [Part], named: Ending?, run: Str, cited: Int) -> Bool {
+  (named is not some(ending) or is_called_for(parts, ending, run, cited)) and every other in parts {
+    if has_yet_to_open(parts, other.header, run, cited) {
+      named is some(ending) and is_at_least(ending, other.header)
     }
+  }
 }
