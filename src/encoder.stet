@@ -3,7 +3,7 @@ import ./board
 import ./layout
 import ./rules
 import ./runs { Entry }
-import ./wire { Expiry, Header, Part, Sequence }
+import ./wire { Expiry, Header, Kind, Part, Sequence }
 
 spec fn has_closures_first(entries: [Entry]) -> Bool {
   every at in 1..entries.size {
@@ -42,7 +42,7 @@ fn pack(entries: [Entry], room: Int) -> List<List<Entry>> {
   groups
 }
 
-pub fn split(sequence: Sequence, expires: Expiry, entries: [Entry]) -> List<Part> {
+pub fn split(kind: Kind, sequence: Sequence, expires: Expiry, entries: [Entry]) -> List<Part> {
   require not entries.is_empty()
   claim every sent in result { sent.line().size <= 160 }
 
@@ -54,13 +54,8 @@ pub fn split(sequence: Sequence, expires: Expiry, entries: [Entry]) -> List<Part
   claim every index, sent in result {
     sent.number == index + 1
       and sent.entries.size > 0
-      and sent.header == Header {
-        sequence,
-        kind: :full,
-        part_count: result.size,
-        expires,
-        tag: result[0].header.tag,
-      }
+      and sent.header
+        == Header { sequence, kind, part_count: result.size, expires, tag: result[0].header.tag }
   }
 
   claim result[0].header.tag == layout.tag_for(result.flat_map(sent => sent.entries))
@@ -69,14 +64,7 @@ pub fn split(sequence: Sequence, expires: Expiry, entries: [Entry]) -> List<Part
 
   // The count of parts isn't known until they're packed, but it's at most the count of entries.
   groups = pack(ordered, wire.room_for_entries(sequence, entries.size))
-  header = Header {
-    sequence,
-    kind: :full,
-    part_count: groups.size,
-    expires,
-    tag: wire.tag_of(ordered),
-  }
-
+  header = Header { sequence, kind, part_count: groups.size, expires, tag: wire.tag_of(ordered) }
   parts =
     List.filled_by(groups.size, index => Part { header, number: index + 1, entries: groups[index] })
   proof flat_map_same(parts, sent => sent.entries, groups, group => group)
@@ -84,9 +72,9 @@ pub fn split(sequence: Sequence, expires: Expiry, entries: [Entry]) -> List<Part
 }
 
 // The reader accepts every line that the encoder makes, and gets the same part.
-pub proof fn parts_read_back(sequence: Sequence, expires: Expiry, entries: [Entry]) {
+pub proof fn parts_read_back(kind: Kind, sequence: Sequence, expires: Expiry, entries: [Entry]) {
   require not entries.is_empty()
-  claim every sent in split(sequence, expires, entries) { Part.parse(sent.line()) == sent }
+  claim every sent in split(kind, sequence, expires, entries) { Part.parse(sent.line()) == sent }
 }
 
 proof fn parts_carry_just_the_entries(parts: [Part], entries: [Entry]) {
@@ -102,6 +90,7 @@ proof fn parts_carry_just_the_entries(parts: [Part], entries: [Entry]) {
 
 // If all of a bulletin arrives and nothing else does, each run is shown as the patrol listed it.
 pub proof fn whole_bulletin_is_shown(
+  kind: Kind,
   sequence: Sequence,
   expires: Expiry,
   entries: [Entry],
@@ -110,7 +99,7 @@ pub proof fn whole_bulletin_is_shown(
 ) {
   require entries.has(entry), entries.all_distinct(it => it.run), now < expires
 
-  spec parts = split(sequence, expires, entries)
+  spec parts = split(kind, sequence, expires, entries)
   claim any row in board.rows(parts, now) {
     row.run == entry.run
       and row.status == if entry.state == :open { board.Status.open } else { :closed }

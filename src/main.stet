@@ -21,6 +21,7 @@ type Command =
 data EncodeOptions {
   sequence: wire.Sequence,  // the bulletin's number, higher than any sent before
   expires: wire.Expiry,     // when it expires, such as 2027-01-06T16:00:00Z
+  update: Bool,             // speak only for the listed runs; N has to be one above the last sent
 }
 
 data StatusOptions {
@@ -53,7 +54,8 @@ fn encode(input: Path?, options: EncodeOptions) -> u8 {
     return io.report(exit_bad_input, "piste: the bulletin lists no runs")
   }
 
-  parts = encoder.split(options.sequence, options.expires, entries)
+  kind: wire.Kind = if options.update { :update } else { :full }
+  parts = encoder.split(kind, options.sequence, options.expires, entries)
   print(parts.map(each_part => "{each_part.line()}\n").join(""))
 }
 

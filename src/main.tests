@@ -41,6 +41,14 @@ test "encode reads a file or standard input, and prints a part on each line" wit
   })
 }
 
+test "encode --update prints parts that begin PU1" with scenarios {
+  with_tool(() => {
+    command = "encode --update --sequence 43 --expires 2027-01-06T12:00:00Z"
+    expect run_command(command, input: "open Bunny Hill\nclosed North Face\n")
+      == printed("PU1 43 1/1 2027-01-06T12:00:00Z a5854089 -north-face +bunny-hill 30ded87e")
+  })
+}
+
 test "encode reads lists that were joined, each with its byte-order mark" with scenarios {
   with_tool(() => {
     joined = "\u{feff}" + morning_runs.replace("closed Devils", "\u{feff}closed Devils")
@@ -51,16 +59,17 @@ test "encode reads lists that were joined, each with its byte-order mark" with s
 
 test "encode prints no parts for a bulletin with a mistake" with scenarios {
   with_tool(() => {
-    expect run_command(encode_morning, input: "open a\nshut b\n")
+    command = each("{encode_morning}", "{encode_morning} --update")
+    expect run_command(command, input: "open a\nshut b\n")
       == message_only(1, "line 2: expected open or closed, and then a run's name")
-    expect run_command(encode_morning, input: concat(["open a", [u8(0xff)]])) == message_only(
+    expect run_command(command, input: concat(["open a", [u8(0xff)]])) == message_only(
       1,
       "line 1: a run's name needs 1 to 40 characters: A to Z, digits, spaces and hyphens",
     )
-    expect run_command(encode_morning, input: "open a\nclosed A\n")
+    expect run_command(command, input: "open a\nclosed A\n")
       == message_only(1, "line 2: this run is already listed")
-    expect run_command(encode_morning, input: "\n") == message_only(1, "the bulletin lists no runs")
-    expect run_command("{encode_morning} x") == message_only(2, "\"x\": no such file or folder")
+    expect run_command(command, input: "\n") == message_only(1, "the bulletin lists no runs")
+    expect run_command("{command} x") == message_only(2, "\"x\": no such file or folder")
   })
 }
 
@@ -74,7 +83,7 @@ test "encode refuses options that a part can't carry" with scenarios {
       "--sequence 1 --expires 2027-01-06T16:00:00",
       "--sequence 1",
     )
-    outcome = run_command("encode {options} runs.txt")
+    outcome = run_command("{each("encode", "encode --update")} {options} runs.txt")
     expect outcome.exit_code == 2 and outcome.stdout == ""
   })
 }
@@ -466,10 +475,11 @@ const mountain: List<Text> = [
   "powder-keg-chutes-3-4-5-6-8-and-9",
 ] + List.filled_by(9, n => "upper-timberline-traverse-to-the-lodge-{n}")
 
-fn draw_bulletin(edit rng: Rng) -> Bulletin {
+fn draw_bulletin(edit rng: Rng, is_update: Bool) -> Bulletin {
   listed = rng.sample(mountain, rng.between(1, mountain.size))
   closures = rng.between(0, (listed.size + 1) / 2)
   Bulletin {
+    is_update,
     sequence: rng.between(8, 11),
     until: rng.between(10, 13),
     closed: listed[..closures],
@@ -481,8 +491,9 @@ fn draw_bulletin(edit rng: Rng) -> Bulletin {
 fn send(bulletin: Bulletin) -> Sent {
   typed = bulletin.open.map(run => "open {run.replace("-", " ")}\n")
     + bulletin.closed.map(run => "Closed  {run.upper_ascii()}\r\n")
+  command = if bulletin.is_update { "encode --update" } else { "encode" }
   outcome = run_command(
-    "encode --sequence {bulletin.sequence} --expires {time_at(bulletin.until)}",
+    "{command} --sequence {bulletin.sequence} --expires {time_at(bulletin.until)}",
     input: typed.join(""),
   )
   expect outcome.exit_code == 0 and outcome.stderr == ""
@@ -495,9 +506,12 @@ fn send(bulletin: Bulletin) -> Sent {
 }
 
 // Sends a day's bulletins over a bad link, and compares all that `status` says with the model.
-fn check_day(seed: u64) -> CommandResult {
+fn check_day(seed: u64, has_updates: Bool) -> CommandResult {
   var rng = random.new(seed), all_sent = List<Sent>()
-  for _ in 0..rng.between(1, 4) { all_sent.push_unique(send(draw_bulletin(edit rng))) }
+  for _ in 0..rng.between(1, if has_updates { 6 } else { 4 }) {
+    is_update = has_updates and rng.chance(0.7)
+    all_sent.push_unique(send(draw_bulletin(edit rng, is_update)))
+  }
 
   risk = [0.0, 0.2, 0.5, 0.9][rng.below(4)]
   input = link.carry(all_sent.flat_map(sent => sent.lines), risk, edit rng)
@@ -524,14 +538,18 @@ fn check_day(seed: u64) -> CommandResult {
 }
 
 test "status agrees with a model, whatever the link does" (seed: u64) with scenarios {
-  with_tool(() => { _ = check_day(seed) })
+  with_tool(() => { _ = check_day(seed, has_updates: false) })
+}
+
+test "status agrees with the model on days with updates" (seed: u64) with scenarios {
+  with_tool(() => { _ = check_day(seed, has_updates: true) })
 }
 
 test "the drawn days reach every status, reason and warning" with scenarios {
   with_tool(() => {
     var said = ""
     for seed in 0..60 {
-      outcome = check_day(u64(seed))
+      outcome = check_day(u64(seed), has_updates: false)
       said += outcome.stdout + outcome.stderr
     }
 
@@ -543,6 +561,20 @@ test "the drawn days reach every status, reason and warning" with scenarios {
 
     for words in ["missing 1-", "missing 1, ", "longer than 160", "checksum", "no valid parts"] {
       expect said.contains(words)
+    }
+  })
+}
+
+test "the drawn days with updates reach all that can be said of one" with scenarios {
+  with_tool(() => {
+    var said = ""
+    for seed in 0..60 {
+      outcome = check_day(u64(seed), has_updates: true)
+      said += (outcome.stdout + outcome.stderr).words().list().join(" ")
+    }
+
+    for words in ["open update", "closed update", "unknown update", "but update", "piste: update"] {
+      expect said.count(words) >= 10
     }
   })
 }

@@ -1,7 +1,13 @@
 // A plain model of what `status` should print. It works from what the patrol meant and which lines
 // got through, so it reads no part, and it mustn't import any of the program's modules.
 
-pub data Bulletin { sequence: Int, until: Int, open: List<Text>, closed: List<Text> }
+pub data Bulletin {
+  is_update: Bool,
+  sequence: Int,
+  until: Int,
+  open: List<Text>,
+  closed: List<Text>,
+}
 
 // A bulletin, with the lines that it was sent as.
 pub data Sent { bulletin: Bulletin, lines: List<Text> }
@@ -24,8 +30,22 @@ fn Sent.heard(self, input: [u8]) -> Heard {
 
 fn Heard.is_whole(self) -> Bool { not @arrived.has(false) }
 
-fn Heard.is_superseded(self, all_heard: [Heard]) -> Bool {
-  all_heard.any(other => other.is_whole() and other.bulletin.sequence > @bulletin.sequence)
+fn Bulletin.title(self) -> Text {
+  "{if @is_update { "update" } else { "bulletin" }} {@sequence}"
+}
+
+fn Bulletin.names(self, run: Str) -> Bool { @open.has(run) or @closed.has(run) }
+
+fn whole_above(sequence: Int, all_heard: [Heard]) -> List<Bulletin> {
+  all_heard.filter(it => it.is_whole() and it.bulletin.sequence > sequence).map(it => it.bulletin)
+}
+
+fn Heard.is_superseded(self, run: Str, all_heard: [Heard]) -> Bool {
+  whole_above(@bulletin.sequence, all_heard).any(newer => not newer.is_update or newer.names(run))
+}
+
+fn is_made_good(sequence: Int, all_heard: [Heard]) -> Bool {
+  whole_above(sequence, all_heard).any(newer => not newer.is_update)
 }
 
 fn ending(run: Str, cited: Int, all_heard: [Heard]) -> Text {
@@ -33,32 +53,40 @@ fn ending(run: Str, cited: Int, all_heard: [Heard]) -> Text {
     not it.is_whole() and it.bulletin.sequence >= cited and not it.bulletin.open.has(run)
   })
 
-  highest = silent.map(it => it.bulletin.sequence).max() else return ""
-  ", but bulletin {highest} is incomplete"
+  highest = silent.min_by(it => (-it.bulletin.sequence, it.bulletin.is_update)) else return ""
+  ", but {highest.bulletin.title()} is incomplete"
 }
 
 // Returns the run's line with single spaces, or none if nothing was heard of it.
 fn board_line(run: Str, all_heard: [Heard], hour: Int) -> Text? {
   newest_first = all_heard
-    .filter(it => it.bulletin.open.has(run) or it.bulletin.closed.has(run))
-    .sorted_by(it => (-it.bulletin.sequence, it.bulletin.open.has(run), -it.bulletin.until))
-  current = newest_first.filter(it => hour < it.bulletin.until and not it.is_superseded(all_heard))
+    .filter(it => it.bulletin.names(run))
+    .sorted_by(
+      it => (
+        -it.bulletin.sequence,
+        it.bulletin.open.has(run),
+        -it.bulletin.until,
+        it.bulletin.is_update,
+      )
+    )
+  current =
+    newest_first.filter(it => hour < it.bulletin.until and not it.is_superseded(run, all_heard))
   closures = newest_first.filter(it => it.bulletin.closed.has(run))
 
   if current.first_where(it => it.bulletin.closed.has(run)) is some(Heard { bulletin, .. }) {
-    return "{run} closed bulletin {bulletin.sequence} expires {time_at(bulletin.until)}"
+    return "{run} closed {bulletin.title()} expires {time_at(bulletin.until)}"
   }
 
   for heard in current {
     bulletin = heard.bulletin
     if heard.is_whole() and closures.all(it => it.bulletin.sequence < bulletin.sequence) {
-      return "{run} open bulletin {bulletin.sequence} expires {time_at(bulletin.until)}"
+      return "{run} open {bulletin.title()} expires {time_at(bulletin.until)}"
         + ending(run, bulletin.sequence, all_heard)
     }
   }
 
   last = try newest_first.first()
-  reason = if last.is_superseded(all_heard) {
+  reason = if last.is_superseded(run, all_heard) {
     "is superseded"
   } else if hour >= last.bulletin.until {
     "expired {time_at(last.bulletin.until)}"
@@ -66,7 +94,7 @@ fn board_line(run: Str, all_heard: [Heard], hour: Int) -> Text? {
     "is incomplete"
   }
 
-  "{run} unknown bulletin {last.bulletin.sequence} {reason}"
+  "{run} unknown {last.bulletin.title()} {reason}"
 }
 
 fn Heard.warning(self) -> Text {
@@ -80,7 +108,7 @@ fn Heard.warning(self) -> Text {
     done = last
   }
 
-  "piste: bulletin {@bulletin.sequence} is incomplete: missing {ranges.join(", ")} of {done}"
+  "piste: {@bulletin.title()} is incomplete: missing {ranges.join(", ")} of {done}"
 }
 
 fn rejection(line: [u8], sent_lines: [Text]) -> Text? {
@@ -102,7 +130,7 @@ pub fn expected(all_sent: [Sent], input: [u8], hour: Int) -> Expected {
 
   all_heard = all_sent.map(sent => sent.heard(input)).filter(heard => heard.arrived.has(true))
   var warnings = all_heard
-    .filter(heard => not heard.is_whole() and not heard.is_superseded(all_heard))
+    .filter(heard => not heard.is_whole() and not is_made_good(heard.bulletin.sequence, all_heard))
     .map(heard => heard.warning())
   if all_heard.is_empty() {
     warnings.push("piste: no valid parts, so no run's status is known")
