@@ -1,5 +1,7 @@
 // Gathers the parts of each bulletin, to tell which bulletins have arrived whole.
-import ./rules { arrived_partly, arrived_whole, has_part, newer_full_arrived_whole, parts_agree }
+import ./rules {
+  arrived_partly, arrived_whole, has_part, is_missing, newer_full_arrived_whole, parts_agree,
+}
 import ./runs { Entry }
 import ./wire { Header, Part, Positive, Sequence }
 
@@ -99,10 +101,25 @@ pub fn Assembly.gaps(self) -> List<Gap> {
   gaps
 }
 
+// Returns the numbers that were lost altogether. An update is numbered one above whatever was sent
+// last, so the number below it was used.
+fn missing_numbers(parts: [Part]) -> Set<Sequence> {
+  claim every sequence: Sequence { result.has(sequence) == is_missing(parts, sequence) }
+
+  var missing = Set<Sequence>()
+  for Part { header, .. } in parts {
+    if header.kind == :update and header.sequence > 0 { missing.add(header.sequence - 1) }
+  }
+
+  for Part { header, .. } in parts { missing.swap_remove(header.sequence) }
+  missing
+}
+
 // What has arrived of every bulletin.
 pub type Arrivals {
   complete: Set<Header>,
   incomplete: Map<Header, Assembly>,
+  missing: Set<Sequence>,
 
   // The number of the newest complete full bulletin, or 0. All below it is superseded, for every
   // run.
@@ -132,6 +149,7 @@ pub fn Arrivals.of(parts: [Part]) -> Arrivals {
   }
 
   claim every bulletin, arrived in result.incomplete { arrived.matches(parts, bulletin) }
+  claim every sequence: Sequence { result.missing.has(sequence) == is_missing(parts, sequence) }
 
   var complete = Set<Header>(), incomplete = Map<Header, Assembly>()
   groups = parts.group_by(received => received.header)
@@ -166,7 +184,7 @@ pub fn Arrivals.of(parts: [Part]) -> Arrivals {
   prove cutoff == 0
     or any bulletin in complete { bulletin.kind == :full and bulletin.sequence == cutoff }
 
-  Arrivals { complete, incomplete, cutoff }
+  Arrivals { complete, incomplete, missing: missing_numbers(parts), cutoff }
 }
 
 pub fn Arrivals.is_complete(self, bulletin: Header) -> Bool { @complete.has(bulletin) }
@@ -206,6 +224,26 @@ pub fn Arrivals.awaited(self) -> List<(Header, Assembly)> {
         header.tag,
       )
     )
+}
+
+// Returns the missing numbers that no full bulletin has made good, lowest first.
+pub fn Arrivals.holes(self) -> List<Sequence> {
+  claim every sequence: Sequence {
+    result.has(sequence) == (@missing.has(sequence) and sequence >= @cutoff)
+  }
+
+  claim every at in 1..result.size { result[at - 1] < result[at] }
+
+  @missing.keys().filter(sequence => sequence >= @cutoff).sorted()
+}
+
+// The receiver is told of every missing number, unless a higher full bulletin is complete, and of
+// no other.
+pub proof fn right_holes_are_shown(parts: [Part]) {
+  claim every sequence: Sequence {
+    Arrivals.of(parts).holes().has(sequence)
+      == (is_missing(parts, sequence) and not newer_full_arrived_whole(parts, sequence))
+  }
 }
 
 // The receiver is told of every bulletin that has partly arrived, unless a higher full one is

@@ -14,8 +14,11 @@ pub type Doubt = expired | superseded | incomplete
 // A run's status, and the bulletin that it rests on.
 pub data Row { run: RunName, status: Status, bulletin: Header, ending: Ending? = none }
 
-// For an open run, the newest bulletin whose missing parts might close it.
-pub data Ending { sequence: Sequence, kind: Kind }
+// For an open run, the newest bulletin that might close it in a part that hasn't arrived.
+pub data Ending { sequence: Sequence, lack: Lack }
+
+// A missing bulletin has no valid part, so its kind isn't known.
+pub type Lack = incomplete(Kind) | missing
 
 // What one bulletin says about a run.
 data Mention { run: RunName, state: State, bulletin: Header }
@@ -187,9 +190,13 @@ fn newest_silent(awaited: [(Header, Assembly)], mentions: [Mention]) -> Header? 
 
 // Returns the ending for an open row that cites this number. Bulletins below it are still awaited
 // if it's an update's, but they can't close the run.
-fn ending_for(cited: Sequence, silent: Header?) -> Ending? {
+fn ending_for(cited: Sequence, silent: Header?, last_hole: Sequence?) -> Ending? {
+  if last_hole is some(hole) and hole > cited and (silent is not some(it) or it.sequence < hole) {
+    return Ending { sequence: hole, lack: :missing }
+  }
+
   Header { sequence, kind, .. } = try silent
-  if sequence >= cited { Ending { sequence, kind } } else { none }
+  if sequence >= cited { Ending { sequence, lack: :incomplete(kind) } } else { none }
 }
 
 spec fn comes_from(mention: Mention, parts: [Part]) -> Bool {
@@ -297,6 +304,7 @@ proof fn ended_by_own_mentions(
   mentions: [Mention],
   awaited: [(Header, Assembly)],
   silent: Header?,
+  last_hole: Sequence?,
 ) {
   require arrived_whole(parts, row.bulletin),
     not newer_full_arrived_whole(parts, row.bulletin.sequence)
@@ -314,7 +322,14 @@ proof fn ended_by_own_mentions(
   }
 
   require is_newest_silent(silent, awaited, mentions)
-  require row.ending == ending_for(row.bulletin.sequence, silent)
+  require last_hole is not some(hole) or rules.is_missing(parts, hole)
+  require every sequence: Sequence {
+    if rules.is_missing(parts, sequence) and not newer_full_arrived_whole(parts, sequence) {
+      last_hole is some(hole) and hole >= sequence
+    }
+  }
+
+  require row.ending == ending_for(row.bulletin.sequence, silent, last_hole)
   claim rules.is_highest_ending(parts, row.ending, row.run, row.bulletin.sequence)
 }
 
@@ -342,6 +357,7 @@ pub fn rows(parts: [Part], now: Moment) -> List<Row> {
 
   arrivals = Arrivals.of(parts)
   awaited = arrivals.awaited()
+  last_hole = arrivals.holes().max()
   var decided = List<Row>()
   groups = all_mentions(parts).group_by(mention => mention.run)
   for run, mentions in groups {
@@ -356,8 +372,8 @@ pub fn rows(parts: [Part], now: Moment) -> List<Row> {
     var row = decide(mentions, arrivals, cutoff, now)
     if row.status == :open {
       silent = newest_silent(awaited, mentions)
-      row.ending = ending_for(row.bulletin.sequence, silent)
-      proof ended_by_own_mentions(parts, row, mentions, awaited, silent)
+      row.ending = ending_for(row.bulletin.sequence, silent, last_hole)
+      proof ended_by_own_mentions(parts, row, mentions, awaited, silent, last_hole)
     }
 
     decided.push(row)

@@ -46,7 +46,12 @@ fn shown(parts: [Part], at: Int) -> Text {
         :unknown(doubt) => doubt.name
       }
 
-      ending = row.ending.map(it => " but {label(it.kind, it.sequence)}") else ""
+      ending = match row.ending {
+        none => ""
+        some(Ending { sequence, lack: :incomplete(kind) }) => " but {label(kind, sequence)}"
+        some(Ending { sequence, lack: :missing }) => " but no {sequence}"
+      }
+
       "{row.run} {word} {label(row.bulletin.kind, row.bulletin.sequence)}{ending}"
     })
     .join(", ")
@@ -172,6 +177,26 @@ test "an ending names a full bulletin before an update of the same number" {
   rival = piece(2, 1, of: each(2, 3), until: each(15, 17), says: "+c").as_update()
   parts = [rival, whole(1, until: 16, says: "+a +b +c"), half(2, until: 16, says: "+b")]
   expect shown(parts, at: 9) == "a open 1 but 2, b open 1 but u2, c open 1 but 2"
+}
+
+test "a missing number gives an ending to just the open rows that cite a lower one" {
+  parts = [whole(1, until: 16, says: "+a -b"), update(3, until: 12, says: "+c")]
+  expect shown(parts, at: 9) == "a open 1 but no 2, b closed 1, c open u3"
+  expect shown(parts, at: 12) == "a open 1 but no 2, b closed 1, c expired u3"
+  expect shown(parts, at: 16) == "a expired 1, b expired 1, c expired u3"
+  expect shown(parts + [update(2, until: 16, says: "-b")], at: 9)
+    == "a open 1, b closed u2, c open u3"
+}
+
+test "an ending names the highest of the incomplete and the missing" {
+  parts = [
+    whole(1, until: 16, says: "+a"),
+    update(3, until: 16, says: "+b"),
+    half(4, until: 16, says: "+b"),
+  ]
+  expect shown(parts, at: 9) == "a open 1 but 4, b open u3"
+  expect shown(parts + [update(9, until: 16, says: "-c")], at: 9)
+    == "a open 1 but no 8, b open u3 but no 8, c closed u9"
 }
 
 // These are small, so that generated parts often share a bulletin or a run.

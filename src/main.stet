@@ -87,8 +87,13 @@ fn show_status(input: Path?, options: StatusOptions) -> u8 {
     Log.line("piste: no valid parts, so no run's status is known")
   }
 
-  for (bulletin, arrived) in Arrivals.of(received.parts).awaited() {
+  arrivals = Arrivals.of(received.parts)
+  for (bulletin, arrived) in arrivals.awaited() {
     Log.line("piste: {system.unquoted_line(report.incomplete_warning(bulletin, arrived))}")
+  }
+
+  for sequence in arrivals.holes() {
+    Log.line("piste: {system.unquoted_line(report.missing_warning(sequence))}")
   }
 
   exit_code = print(report.board_text(board.rows(received.parts, options.at)))

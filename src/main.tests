@@ -355,6 +355,39 @@ test "an update and a full bulletin with one header don't complete each other" w
   })
 }
 
+test "an update that's lost altogether leaves its mark on the older open rows" with scenarios {
+  with_tool(() => {
+    update = "PU1 44 1/1 2027-01-06T16:00:00Z 3b0b42f8 +chute f6461c96"
+    outcome = status_at("10:00", "{full_42}\n{update}\n")
+    expect outcome.exit_code == 0 and outcome.stderr == "piste: bulletin 43 is missing\n"
+    expect outcome.stdout.lines() == [
+      "bowl   open    bulletin 42 expires 2027-01-06T16:00:00Z, but bulletin 43 is missing",
+      "chute  open    update 44 expires 2027-01-06T16:00:00Z",
+      "glade  open    bulletin 42 expires 2027-01-06T16:00:00Z, but bulletin 43 is missing",
+      "gully  closed  bulletin 42 expires 2027-01-06T16:00:00Z",
+      "ridge  open    bulletin 42 expires 2027-01-06T16:00:00Z, but bulletin 43 is missing",
+    ]
+  })
+}
+
+test "a row has one ending, though one update is missing and another incomplete" with scenarios {
+  with_tool(() => {
+    half = "PU1 44 1/2 2027-01-06T16:00:00Z 59c2226f -ridge +chute +glade 9c66d13d"
+    outcome = status_at("10:00", "{full_42}\n{half}\n{meadow_opened_45}\n")
+    expect outcome.exit_code == 0
+    expect outcome.stderr.lines()
+      == ["piste: update 44 is incomplete: missing 2 of 2", "piste: bulletin 43 is missing"]
+    expect outcome.stdout.lines() == [
+      "bowl    open    bulletin 42 expires 2027-01-06T16:00:00Z, but update 44 is incomplete",
+      "chute   closed  bulletin 42 expires 2027-01-06T16:00:00Z",
+      "glade   open    bulletin 42 expires 2027-01-06T16:00:00Z, but bulletin 43 is missing",
+      "gully   closed  bulletin 42 expires 2027-01-06T16:00:00Z",
+      "meadow  open    update 45 expires 2027-01-06T16:00:00Z",
+      "ridge   closed  update 44 expires 2027-01-06T16:00:00Z",
+    ]
+  })
+}
+
 test "a damaged part is reported, and the bulletin then only closes runs" with scenarios {
   with_tool(() => {
     outcome = status_at("09:00", morning_2.replace("keg", "kog") + morning_1)
@@ -480,7 +513,7 @@ fn draw_bulletin(edit rng: Rng, is_update: Bool) -> Bulletin {
   closures = rng.between(0, (listed.size + 1) / 2)
   Bulletin {
     is_update,
-    sequence: rng.between(8, 11),
+    sequence: rng.between(8, if is_update { 14 } else { 11 }),
     until: rng.between(10, 13),
     closed: listed[..closures],
     open: listed[closures..],
@@ -575,6 +608,10 @@ test "the drawn days with updates reach all that can be said of one" with scenar
 
     for words in ["open update", "closed update", "unknown update", "but update", "piste: update"] {
       expect said.count(words) >= 10
+    }
+
+    for words in ["but bulletin 12 is missing", "piste: bulletin 7 is missing"] {
+      expect said.contains(words)
     }
   })
 }

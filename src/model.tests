@@ -48,13 +48,29 @@ fn is_made_good(sequence: Int, all_heard: [Heard]) -> Bool {
   whole_above(sequence, all_heard).any(newer => not newer.is_update)
 }
 
-fn ending(run: Str, cited: Int, all_heard: [Heard]) -> Text {
-  silent = all_heard.filter(it => {
-    not it.is_whole() and it.bulletin.sequence >= cited and not it.bulletin.open.has(run)
-  })
+fn missing_numbers(all_heard: [Heard]) -> List<Int> {
+  var missing = List<Int>()
+  for number in 0..(all_heard.map(it => it.bulletin.sequence).max() else 0) {
+    is_followed = all_heard.any(it => it.bulletin.is_update and it.bulletin.sequence == number + 1)
+    if is_followed and all_heard.all(it => it.bulletin.sequence != number) { missing.push(number) }
+  }
 
-  highest = silent.min_by(it => (-it.bulletin.sequence, it.bulletin.is_update)) else return ""
-  ", but {highest.bulletin.title()} is incomplete"
+  missing
+}
+
+fn ending(run: Str, cited: Int, all_heard: [Heard]) -> Text {
+  incomplete = all_heard
+    .filter(
+      it => not it.is_whole() and it.bulletin.sequence >= cited and not it.bulletin.open.has(run)
+    )
+    .sorted_by(it => it.bulletin.is_update)
+    .map(it => (it.bulletin.sequence, "{it.bulletin.title()} is incomplete"))
+  missing = missing_numbers(all_heard)
+    .filter(number => number > cited)
+    .map(number => (number, "bulletin {number} is missing"))
+  highest_first = (incomplete + missing).sorted_by(it => -it.0)
+  (_, words) = highest_first.first() else return ""
+  ", but {words}"
 }
 
 // Returns the run's line with single spaces, or none if nothing was heard of it.
@@ -132,6 +148,10 @@ pub fn expected(all_sent: [Sent], input: [u8], hour: Int) -> Expected {
   var warnings = all_heard
     .filter(heard => not heard.is_whole() and not is_made_good(heard.bulletin.sequence, all_heard))
     .map(heard => heard.warning())
+  for number in missing_numbers(all_heard) {
+    if not is_made_good(number, all_heard) { warnings.push("piste: bulletin {number} is missing") }
+  }
+
   if all_heard.is_empty() {
     warnings.push("piste: no valid parts, so no run's status is known")
   }

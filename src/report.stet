@@ -11,8 +11,13 @@ fn title(kind: Kind, sequence: Sequence) -> Text {
   }
 }
 
+pub fn missing_warning(sequence: Sequence) -> Text { "bulletin {sequence} is missing" }
+
 fn ending_text(ending: Ending) -> Text {
-  ", but {title(ending.kind, ending.sequence)} is incomplete"
+  match ending.lack {
+    :incomplete(kind) => ", but {title(kind, ending.sequence)} is incomplete"
+    :missing => ", but {missing_warning(ending.sequence)}"
+  }
 }
 
 fn cells(row: Row) -> List<Text> {

@@ -2,7 +2,7 @@
 // assembly.stet and board.stet is proved to match it, so the two mustn't share helpers.
 import ./board { Ending }
 import ./runs { State }
-import ./wire { Header, Part }
+import ./wire { Header, Part, Sequence }
 
 pub spec fn has_part(parts: [Part], bulletin: Header, number: Int) -> Bool {
   any received in parts { received.header == bulletin and received.number == number }
@@ -133,12 +133,24 @@ pub spec fn has_yet_to_open(parts: [Part], bulletin: Header, run: Str, since: In
     and not bulletin_says(parts, bulletin, :open, run)
 }
 
+// An update follows this number, and nothing has arrived under it.
+pub spec fn is_missing(parts: [Part], sequence: Int) -> Bool {
+  sequence >= 0
+    and (any next in parts {
+      next.header.kind == :update and next.header.sequence == sequence + 1
+    })
+    and every received in parts { received.header.sequence != sequence }
+}
+
 // The ending is true of a run whose open row cites the number `cited`.
 spec fn is_called_for(parts: [Part], ending: Ending, run: Str, cited: Int) -> Bool {
-  any other in parts {
-    has_yet_to_open(parts, other.header, run, cited)
-      and other.header.sequence == ending.sequence
-      and other.header.kind == ending.kind
+  match ending.lack {
+    :missing => ending.sequence > cited and is_missing(parts, ending.sequence)
+    :incomplete(kind) => any other in parts {
+      has_yet_to_open(parts, other.header, run, cited)
+        and other.header.sequence == ending.sequence
+        and other.header.kind == kind
+    }
   }
 }
 
@@ -146,14 +158,20 @@ spec fn is_called_for(parts: [Part], ending: Ending, run: Str, cited: Int) -> Bo
 pub spec fn is_at_least(ending: Ending, bulletin: Header) -> Bool {
   ending.sequence > bulletin.sequence
     or (ending.sequence == bulletin.sequence
-      and (ending.kind == :full or ending.kind == bulletin.kind))
+      and (ending.lack == :incomplete(:full) or ending.lack == :incomplete(bulletin.kind)))
 }
 
 // `named` is the highest ending that's called for, or none if there aren't any.
 pub spec fn is_highest_ending(parts: [Part], named: Ending?, run: Str, cited: Int) -> Bool {
-  (named is not some(ending) or is_called_for(parts, ending, run, cited)) and every other in parts {
-    if has_yet_to_open(parts, other.header, run, cited) {
-      named is some(ending) and is_at_least(ending, other.header)
+  (named is not some(ending) or is_called_for(parts, ending, run, cited))
+    and (every sequence: Sequence {
+      if sequence > cited and is_missing(parts, sequence) {
+        named is some(ending) and ending.sequence >= sequence
+      }
+    })
+    and every other in parts {
+      if has_yet_to_open(parts, other.header, run, cited) {
+        named is some(ending) and is_at_least(ending, other.header)
+      }
     }
-  }
 }
