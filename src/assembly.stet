@@ -107,11 +107,27 @@ fn missing_numbers(parts: [Part]) -> Set<Sequence> {
   claim every sequence: Sequence { result.has(sequence) == is_missing(parts, sequence) }
 
   var missing = Set<Sequence>()
-  for Part { header, .. } in parts {
+  for at, Part { header, .. } in parts {
+    invariant every sequence: Sequence {
+      missing.has(sequence) == any next in parts[..at] {
+        next.header.kind == :update and next.header.sequence == sequence + 1
+      }
+    }
+
     if header.kind == :update and header.sequence > 0 { missing.add(header.sequence - 1) }
   }
 
-  for Part { header, .. } in parts { missing.swap_remove(header.sequence) }
+  spec expected = missing
+  for at, Part { header, .. } in parts {
+    invariant every sequence: Sequence {
+      missing.has(sequence)
+        == (expected.has(sequence)
+          and every received in parts[..at] { received.header.sequence != sequence })
+    }
+
+    missing.swap_remove(header.sequence)
+  }
+
   missing
 }
 
