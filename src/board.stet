@@ -419,6 +419,88 @@ pub proof fn lost_closure_is_flagged(parts: [Part], closure: Part, run: RunName,
   }
 }
 
+// Once an update arrives after a bulletin that was lost altogether, it takes a newer one than that
+// to show a run plainly open, however many more were lost between them.
+pub proof fn lost_bulletin_is_flagged(parts: [Part], lost: Sequence, now: Moment) {
+  require every received in parts { received.header.sequence != lost }
+  require any received in parts { received.header.sequence > lost }
+
+  // Full bulletins may skip numbers, so one that came next would show no hole.
+  require every received in parts {
+    received.header.sequence < lost or received.header.kind == :update
+  }
+
+  claim every row in rows(parts, now) {
+    if row.status == :open and row.ending is none { row.bulletin.sequence > lost }
+  }
+
+  later = parts.filter(received => received.header.sequence > lost)
+  if later.min_by(received => received.header.sequence) is some(next) {
+    prove rules.is_missing(parts, next.header.sequence - 1)
+  }
+}
+
+// Once an update has arrived whole, no older word on its runs is shown again, at any time.
+pub proof fn older_word_never_returns(parts: [Part], update: Part, now: Moment) {
+  require parts.has(update), arrived_whole(parts, update.header)
+  claim every row in rows(parts, now) {
+    if rules.names(update, row.run) { row.bulletin.sequence >= update.header.sequence }
+  }
+}
+
+// `without` is what arrived but for one update, which doesn't name the run.
+spec fn differ_by_update(parts: [Part], without: [Part], update: Header, run: Str) -> Bool {
+  update.kind == :update
+    and (every received in without { parts.has(received) and received.header != update })
+    and every received in parts {
+      if received.header == update { not rules.names(received, run) } else { without.has(received) }
+    }
+}
+
+// An update changes no run that it doesn't name, but for the ending of its row.
+pub proof fn update_leaves_others_alone(
+  parts: [Part],
+  without: [Part],
+  update: Header,
+  run: RunName,
+  now: Moment,
+) {
+  require differ_by_update(parts, without, update, run)
+  claim (any a in rows(parts, now) { a.run == run }) == any b in rows(without, now) { b.run == run }
+  claim every a in rows(parts, now) {
+    every b in rows(without, now) {
+      if a.run == run and b.run == run { have_one_status(a, b) }
+    }
+  } by {
+    if a.run == run and b.run == run {
+      has_right_status_with_update(b, parts, without, update, now)
+      one_status_is_right(a, b, parts, now)
+    }
+  }
+}
+
+proof fn has_right_status_with_update(
+  row: Row,
+  parts: [Part],
+  without: [Part],
+  update: Header,
+  now: Moment,
+) {
+  require differ_by_update(parts, without, update, row.run)
+  require has_right_status(row, without, now)
+  claim follows_rules(row, parts, now)
+  claim cites_right_bulletin(row, parts, now)
+  claim gives_true_reason(row, parts, now)
+
+  prove every bulletin: Header {
+    bulletin == update or arrived_whole(parts, bulletin) == arrived_whole(without, bulletin)
+  }
+
+  prove every sequence: Sequence {
+    is_superseded_for(parts, sequence, row.run) == is_superseded_for(without, sequence, row.run)
+  }
+}
+
 // No run opens just because time has passed.
 pub proof fn waiting_opens_nothing(parts: [Part], earlier: Moment, later: Moment) {
   require earlier <= later
@@ -429,14 +511,15 @@ pub proof fn waiting_opens_nothing(parts: [Part], earlier: Moment, later: Moment
   }
 }
 
-spec fn look_alike(a: Row, b: Row) -> Bool {
+spec fn have_one_status(a: Row, b: Row) -> Bool {
   a.run == b.run
     and a.status == b.status
     and a.bulletin.sequence == b.bulletin.sequence
     and a.bulletin.kind == b.bulletin.kind
     and a.bulletin.expires == b.bulletin.expires
-    and a.ending == b.ending
 }
+
+spec fn look_alike(a: Row, b: Row) -> Bool { have_one_status(a, b) and a.ending == b.ending }
 
 // Nothing that a row shows depends on the order of the parts, or on how often each arrived.
 pub proof fn order_is_ignored(parts: [Part], jumbled: [Part], now: Moment) {
@@ -465,11 +548,14 @@ pub proof fn order_is_ignored(parts: [Part], jumbled: [Part], now: Moment) {
   }
 }
 
-spec fn is_right(row: Row, parts: [Part], now: Moment) -> Bool {
+spec fn has_right_status(row: Row, parts: [Part], now: Moment) -> Bool {
   follows_rules(row, parts, now)
     and cites_right_bulletin(row, parts, now)
     and gives_true_reason(row, parts, now)
-    and has_right_ending(row, parts)
+}
+
+spec fn is_right(row: Row, parts: [Part], now: Moment) -> Bool {
+  has_right_status(row, parts, now) and has_right_ending(row, parts)
 }
 
 proof fn is_right_in_any_order(row: Row, parts: [Part], jumbled: [Part], now: Moment) {
@@ -494,4 +580,9 @@ proof fn is_right_in_any_order(row: Row, parts: [Part], jumbled: [Part], now: Mo
 proof fn one_row_is_right(a: Row, b: Row, parts: [Part], now: Moment) {
   require a.run == b.run, is_right(a, parts, now), is_right(b, parts, now)
   claim look_alike(a, b)
+}
+
+proof fn one_status_is_right(a: Row, b: Row, parts: [Part], now: Moment) {
+  require a.run == b.run, has_right_status(a, parts, now), has_right_status(b, parts, now)
+  claim have_one_status(a, b)
 }
