@@ -25,6 +25,20 @@ sed '$d' parts | cat older - | status > board 2> err
 lost=$(tail -n 1 parts | awk '{ print NF - 6 }')
 [ "$(grep -c ', but bulletin 9223372036854775807 is incomplete$' board)" -eq "$lost" ]
 
+# An update that closes half of the runs leaves the others as they were.
+update() { "$PROGRAM" encode --update --sequence "$1" --expires 9999-12-31T23:59:59Z; }
+sed -n '1,100000s/^[a-z]*/closed/p' runs.txt | update 2 > closures
+cat closures older | status > board 2> err
+[ "$(count open) $(count closed) $(count unknown)" = "75000 125000 0" ]
+[ "$(grep -c ' update 2 expires ' board)" -eq 100000 ]
+[ ! -s err ]
+
+# If it's lost, the next update shows the hole on every older open row.
+echo 'open Run 4' | update 3 | cat older - | status > board 2> err
+[ "$(count open) $(count closed)" = "150001 49999" ]
+[ "$(grep -c ', but bulletin 2 is missing$' board)" -eq 150000 ]
+[ "$(cat err)" = "piste: bulletin 2 is missing" ]
+
 # All on one line, with nothing between them.
 tr -d '\n' < parts | status > board 2> err
 [ "$(count open) $(count closed) $(count unknown)" = "150000 50000 0" ]
