@@ -80,6 +80,8 @@ pub proof fn scrap_holds_no_part(line: [u8], start: Size, end: Size) {
   if first_part(line[start..end]) is some(found) {
     inner = line[start + found.start..start + found.end]
     wire.only_start_is_p(line)
+
+    // The inner part begins with a P too, so it starts where the line does.
     wire.only_start_is_p(inner)
     wire.no_part_starts_another(inner, line)
   }

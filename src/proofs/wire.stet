@@ -40,6 +40,8 @@ proof fn head_has_five_fields(header: Header, number: Positive) {
   sequence = decimal(header.sequence)
   position = decimal(number) + ['/'] + decimal(header.part_count)
   five_fields(version, sequence, position, expiry_field(header.expires), hex_field(header.tag))
+
+  // Each of the three numbers reads back from its digits.
   number_reads_back(header.sequence, 0)
   number_reads_back(number, 0)
   number_reads_back(header.part_count, 0)
@@ -169,18 +171,12 @@ proof fn lacks_by_fields(text: [u8], separator: u8, byte: u8) {
   if end < text.size { lacks_by_fields(text[end + 1..], separator, byte) }
 }
 
-proof fn header_lacks_p(fields: [[u8]], header: Header, number: Int) {
-  require layout.spell_header(fields, header, number)
-  claim every field in fields { not field.has('P') }
-}
-
 proof fn line_has_one_p(line: [u8], meant: Part) {
   require layout.spells(line, meant)
   claim line[0] == 'P' and every at in 1..line.size { line[at] != 'P' }
 
   body = line[..line.size - 9]
   fields = body.parts(' ')
-  header_lacks_p(fields[1..5], meant.header, meant.number)
   prove every entry in meant.entries { not entry_field(entry).has('P') }
   prove every at in 1..fields.size { not fields[at].has('P') } by {
     if at >= 5 {
