@@ -2,7 +2,9 @@
 
 ## Open questions about the spec
 
-None.
+- Should `status` warn when an update names a run that no full bulletin lists? A misspelled closure
+  in an update leaves the real run plainly open, where in a full bulletin it makes that run unknown.
+  Today there's no warning, since names aren't checked.
 
 ## Rules that must always hold
 
@@ -24,7 +26,8 @@ A *bulletin* is either a full bulletin or an update, unless a rule says which.
 10. A run is never shown open without an ending while a number higher than the one that it cites is
     missing. K is missing if update K+1 has a valid part, and no valid part is numbered K.
 11. An update never changes the status of a run that it doesn't name.
-12. With no update in the input, and no `--update`, no answer shows that updates exist.
+12. With no update in the input, and no `--update`, every answer is as it was before updates were
+    added.
 
 ## Other rules
 
@@ -48,7 +51,8 @@ A *bulletin* is either a full bulletin or an update, unless a rule says which.
 - A valid part counts wherever it stands in a line. Any other text there but white space gets the
   line reported once as partly rejected. A CR alone doesn't begin a new line.
 - Names aren't checked against a list of the mountain's runs. So `closed Northface` closes a new
-  run, and `north-face` stays open until that bulletin is complete, when it becomes unknown.
+  run, and `north-face` stays open until a full bulletin that leaves it out is complete, when it
+  becomes unknown. After a misspelled update it just stays open.
 - A list that's cut short on its way to the encoder is sent as it stands.
 - Parts don't say when they were sent, so every part in the input counts, whatever time is asked
   about. The time only decides what has expired.

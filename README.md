@@ -5,15 +5,17 @@ turns a list of runs into numbered parts. `status` reads the parts that arrived,
 shuffled, repeated or damaged, and prints each run's status as of a given time.
 
 One good part is enough to close a run. Opening one takes a whole, unexpired bulletin that's newer
-than whatever last closed it. [FORMAT.md](FORMAT.md) has the format and the exact rules.
+than whatever last closed it. A *full* bulletin, whose parts begin `PS1`, speaks for the whole
+mountain. An *update*, whose parts begin `PU1`, is a bulletin that speaks only for the runs that it
+names. [FORMAT.md](FORMAT.md) has the format and the exact rules.
 
 Build it with `stet release -o out/piste`, and put out/ on your PATH.
 
 ## Sending
 
-Write `open NAME` or `closed NAME` on a line for **every** run, since a complete bulletin replaces
-all older ones. Give each bulletin a higher sequence number than the last. A name has up to 40
-letters (A to Z), digits, spaces and hyphens, and `North Face` is the same run as `north-face`.
+Write `open NAME` or `closed NAME` on a line for **every** run, since a complete full bulletin
+replaces all older ones, updates too. Give each a higher sequence number than the last. A name has up
+to 40 letters (A to Z), digits, spaces and hyphens, and `North Face` is the same run as `north-face`.
 
     $ printf 'open Bunny Hill\nclosed North Face\n' > runs.txt
     $ piste encode --sequence 42 --expires 2027-01-06T16:00:00Z runs.txt | tee inbox.txt
@@ -56,21 +58,59 @@ Both commands read standard input if there's no file, or it's `-`.
 
 | Exit code | Meaning |
 |-|-|
-| 0 | All is well, though parts may be missing. |
+| 0 | All is well, though parts or whole bulletins may be missing. |
 | 1 | `encode` found a mistake and printed no parts, or `status` rejected all or some of a line and printed the statuses from the rest. |
 | 2 | The command line is wrong, or the input can't be read. |
 | 3 | The output couldn't be written. |
 
+## Updates
+
+To close or reopen a few runs, list just those, and add `--update`. Number an update **exactly one
+above** whatever was sent last, of either kind. Only full bulletins may skip numbers.
+
+    $ printf 'open Bunny Hill\nopen North Face\n' > runs.txt
+    $ piste encode --sequence 44 --expires 2027-01-06T16:00:00Z runs.txt >> inbox.txt
+    $ echo 'closed North Face' > change.txt
+    $ piste encode --update --sequence 45 --expires 2027-01-06T16:00:00Z change.txt | tee -a inbox.txt
+    PU1 45 1/1 2027-01-06T16:00:00Z 6dec05dd -north-face 73195cff
+    $ piste status --at 2027-01-06T13:00:00Z inbox.txt
+    bunny-hill  open    bulletin 44 expires 2027-01-06T16:00:00Z
+    north-face  closed  update 45 expires 2027-01-06T16:00:00Z
+    $ echo 'open North Face' > change.txt
+    $ piste encode --update --sequence 46 --expires 2027-01-06T16:00:00Z change.txt >> inbox.txt
+    $ piste status --at 2027-01-06T14:00:00Z inbox.txt
+    bunny-hill  open  bulletin 44 expires 2027-01-06T16:00:00Z
+    north-face  open  update 46 expires 2027-01-06T16:00:00Z
+
+When a complete update expires, its runs become unknown. The older word on them doesn't come back.
+
+Had 45 been lost altogether, 46 would show the hole. Standard error reports it until a higher full
+bulletin is complete, and so does each open row that cites a lower number. A row has one ending at
+most, which names the highest bulletin that's missing or incomplete.
+
+    piste: bulletin 45 is missing
+    bunny-hill  open  bulletin 44 expires 2027-01-06T16:00:00Z, but bulletin 45 is missing
+    north-face  open  update 46 expires 2027-01-06T16:00:00Z
+
+There are two limits:
+
+- If the very last update is lost, no reader can tell until a later one arrives.
+- An older copy of the program rejects updates, and so goes on showing open a run that one has
+  closed. Give readers the new copy first.
+
+An update that's mistyped as 450 hides lower numbers for its own runs, and makes 449 missing. The way
+out is a full bulletin numbered above it.
+
 ## What's proved
 
 The rules are stated apart from the code, in src/wording.stet (the list of runs), src/layout.stet (a
-part's line) and src/rules.stet (reading parts).
+part's line) and src/rules.stet (reading parts). A bulletin here is of either kind.
 
 - **The list.** Each line that isn't blank becomes one entry, with its own state and the one spelling
   of its name, and no run gets two. A line is blamed only for a mistake that it has.
 - **Encoding.** Each entry goes into exactly one part, closures first. No part is longer than 160
-  characters. The parts are numbered from 1, and carry the true sequence number, expiry, count and
-  tag.
+  characters. The parts are numbered from 1, and carry the true kind, sequence number, expiry, count
+  and tag.
 - **Parts.** Parts are written as FORMAT.md lays them out. The parser accepts just the text that is
   laid out so, and reads it as the part that it spells. So every part that the encoder makes reads
   back the same. No line can crash the parser, or the search for parts.
@@ -85,23 +125,29 @@ part's line) and src/rules.stet (reading parts).
   is never open if the highest-numbered part that names it closes it, and never opens just because
   time has passed. If just one bulletin arrives, whole and unexpired, each of its runs has the
   status that was listed.
+- **Updates.** An update changes neither the status of a run that it doesn't name, nor what its row
+  cites. Once an update is complete, no row of a run that it names cites a lower number, at any time.
 - **Rows.** Each run that a part names gets one row, in order of name, and there are no others. An
   open or closed row cites the latest bulletin that makes it so. An unknown row cites the last one to
-  name the run, with a reason that's true of it. The order and the repeats of parts change no row's
-  status, sequence number, expiry, reason or ending.
-- **Endings.** An open row gets an ending exactly when an incomplete bulletin, numbered as high or
-  higher, has yet to open the run, and it names the highest. No other row gets one. So once any part
-  arrives of a bulletin that closes a run, it takes a newer one to show the run plainly open, so
-  long as no part with the same header contradicts the closure.
-- **Missing parts.** The bulletins to warn of are just those that have partly arrived and aren't
-  superseded, each once. The parts found missing are just those that haven't arrived.
+  name the run, with a reason that's true of it. A tie goes to a full bulletin. The order and the
+  repeats of parts change no row's status, kind, sequence number, expiry, reason or ending.
+- **Endings.** An open row gets an ending exactly when a higher number is missing, or an incomplete
+  bulletin, numbered as high or higher, has yet to open the run. It names the highest, and a full
+  bulletin before an update. No other row gets one. So once any part arrives of a bulletin that
+  closes a run, it takes a newer one to show the run plainly open, so long as no part with the same
+  header contradicts the closure. It also takes a newer one than a bulletin that was lost altogether,
+  if something has arrived above that number, and all of it is updates.
+- **Warnings.** The bulletins to warn of are just those that have partly arrived, and the numbers
+  just those that are missing, each once, unless a higher full bulletin is complete. The parts found
+  missing are just those that haven't arrived.
 
 The proofs stop at those steps. None covers src/main.stet, which joins them, or src/report.stet,
 which puts their answers into words.
 
 They also speak only of the parts that arrived, and take the patrol's names and numbers as typed. A
-run can still be shown open with no ending if all of the bulletin that closes it was lost, or if its
-closure is numbered below a complete bulletin. A misspelled closure closes another run.
+run can still be shown open with no ending if all of the bulletin that closes it was lost, and no
+update shows the hole, or if its closure is numbered below a complete bulletin that opens it. A
+misspelled closure closes another run.
 [NOTES.md](NOTES.md) has the rules for those cases.
 
 ## What's only tested
@@ -109,7 +155,10 @@ closure is numbered below a complete bulletin. A misspelled closure closes anoth
 - The commands themselves: the options, splitting the received input into lines, handing each step's
   answer to the next, the words of rows and warnings, and the exit codes. Drawn bulletins go through
   `encode`, a link that loses, repeats, shuffles, damages and joins lines, and `status`, whose output
-  is compared with a plain model's. A script sends a bulletin of 200,000 runs, also as one line.
+  is compared with a plain model's, on days with updates and on days without. A script sends a
+  bulletin of 200,000 runs, also as one line, and an update of 100,000.
+- That an update is packed just as a full bulletin is, and that without updates every answer is as
+  it was before they were added.
 - That nothing is received from a part with other damage: bytes changed, added or lost inside it,
   bursts of noise, and the start of one part spliced to the end of another. A CRC-32 lets about one
   in four billion random changes through, so this can't hold for all damage.
