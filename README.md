@@ -135,8 +135,8 @@ part's line) and src/rules.stet (reading parts). A bulletin here is of either ki
   bulletin, numbered as high or higher, has yet to open the run. It names the highest, and a full
   bulletin before an update. No other row gets one. So once any part arrives of a bulletin that
   closes a run, it takes a newer one to show the run plainly open, so long as no part with the same
-  header contradicts the closure. It also takes a newer one than a bulletin that was lost altogether,
-  if something has arrived above that number, and all of it is updates.
+  header contradicts the closure. And if nothing has arrived under some number, and above it only
+  updates have, at least one, then every plainly open row cites a higher number.
 - **Warnings.** The bulletins to warn of are just those that have partly arrived, and the numbers
   just those that are missing, each once, unless a higher full bulletin is complete. The parts found
   missing are just those that haven't arrived.
