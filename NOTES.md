@@ -2,9 +2,15 @@
 
 ## Open questions about the spec
 
-- Should `status` warn when an update names a run that no full bulletin lists? A misspelled closure
-  in an update leaves the real run plainly open, where in a full bulletin it makes that run unknown.
-  Today there's no warning, since names aren't checked.
+- Is it right that `prune` keeps some expired parts? Its ticket leaves them all out. But if update 43
+  closes a run until noon, and bulletin 42 opens it until four, then dropping 43 at noon shows the
+  run open. Rules 1, 3, 9 and 10 outrank the ticket, so such a bulletin stays while it's needed.
+- Should `prune` also keep an expired bulletin whose loss only makes the board more cautious? Today
+  it doesn't. So a closure that it superseded counts again, and if an update that stays is numbered
+  just above it, it's reported as missing.
+- Should `prune` keep expired closures for a while, in case an older bulletin is yet to arrive? Today
+  it keeps them only for one that has begun to arrive. One that's wholly late, and outlasts the
+  closure, can open the run.
 
 ## Rules that must always hold
 
@@ -28,6 +34,10 @@ A *bulletin* is either a full bulletin or an update, unless a rule says which.
 11. An update never changes the status of a run that it doesn't name.
 12. With no update in the input, and no `--update`, every answer is as it was before updates were
     added.
+13. `prune` never loses a valid part that hasn't expired.
+14. Every line that `prune` prints is a valid part that was in its input, and none is printed twice.
+15. `prune` is no way around rules 1, 3, 9 and 10. At its time or later, the new inbox shows no run
+    open that the old one wouldn't, and no open row loses its ending.
 
 ## Other rules
 
@@ -52,7 +62,10 @@ A *bulletin* is either a full bulletin or an update, unless a rule says which.
   line reported once as partly rejected. A CR alone doesn't begin a new line.
 - Names aren't checked against a list of the mountain's runs. So `closed Northface` closes a new
   run, and `north-face` stays open until a full bulletin that leaves it out is complete, when it
-  becomes unknown. After a misspelled update it just stays open.
+  becomes unknown. After a misspelled update it stays open, and `status` warns of the new name.
+- That warning is for each run that a valid part of an update above N names, and no complete full
+  bulletin numbered N lists, where N is the highest number of a complete full bulletin. Expiry plays
+  no part. These warnings come last, once for each run, in order of name.
 - A list that's cut short on its way to the encoder is sent as it stands.
 - Parts don't say when they were sent, so every part in the input counts, whatever time is asked
   about. The time only decides what has expired.
@@ -73,3 +86,7 @@ A *bulletin* is either a full bulletin or an update, unless a rule says which.
 - The reader accepts leading zeros in a part's numbers, though the encoder writes none.
 - The reader takes a name as it's spelled in the part. The encoder never writes `north--face`, but
   from another sender that would be a different run from `north-face`.
+- `prune` prints the parts that it keeps in the order in which they first arrived. It drops leading
+  zeros, so parts that differ only in those are repeats. It leaves a part's names, and the order of
+  its entries, as they are.
+- `prune` keeps all that has arrived of an expired bulletin, or none of it, and doesn't say which.
