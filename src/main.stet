@@ -8,6 +8,7 @@ import ./board
 import ./encoder
 import ./inbox { Inbox }
 import ./listing
+import ./misspelling
 import ./report
 import ./wire { Part }
 
@@ -94,6 +95,10 @@ fn show_status(input: Path?, options: StatusOptions) -> u8 {
 
   for sequence in arrivals.holes() {
     Log.line("piste: {system.unquoted_line(report.missing_warning(sequence))}")
+  }
+
+  for unlisted in misspelling.unlisted_runs(received.parts, arrivals) {
+    Log.line("piste: {system.unquoted_line(report.unlisted_warning(unlisted))}")
   }
 
   exit_code = print(report.board_text(board.rows(received.parts, options.at)))

@@ -1,4 +1,5 @@
 // These tests run the real main on a simulated machine.
+import crc
 import random { Rng }
 import server/scenarios { CommandResult, run_command, start_command }
 import ./link
@@ -375,8 +376,11 @@ test "a row has one ending, though one update is missing and another incomplete"
     half = "PU1 44 1/2 2027-01-06T16:00:00Z 59c2226f -ridge +chute +glade 9c66d13d"
     outcome = status_at("10:00", "{full_42}\n{half}\n{meadow_opened_45}\n")
     expect outcome.exit_code == 0
-    expect outcome.stderr.lines()
-      == ["piste: update 44 is incomplete: missing 2 of 2", "piste: bulletin 43 is missing"]
+    expect outcome.stderr.lines() == [
+      "piste: update 44 is incomplete: missing 2 of 2",
+      "piste: bulletin 43 is missing",
+      "piste: meadow isn't in bulletin 42",
+    ]
     expect outcome.stdout.lines() == [
       "bowl    open    bulletin 42 expires 2027-01-06T16:00:00Z, but update 44 is incomplete",
       "chute   closed  bulletin 42 expires 2027-01-06T16:00:00Z",
@@ -385,6 +389,74 @@ test "a row has one ending, though one update is missing and another incomplete"
       "meadow  open    update 45 expires 2027-01-06T16:00:00Z",
       "ridge   closed  update 44 expires 2027-01-06T16:00:00Z",
     ]
+  })
+}
+
+const short_42 = "PS1 42 1/1 2027-01-06T16:00:00Z edd95be2 -chute +bowl +north-face dfda93dd"
+
+test "status warns of a misspelled update, and the rows stay as they were" with scenarios {
+  with_tool(() => {
+    update = "PU1 43 1/1 2027-01-06T16:00:00Z ac844858 -northface cb538827"
+    outcome = status_at("10:00", "{short_42}\n{update}\n")
+    expect outcome.exit_code == 0 and outcome.stderr == "piste: northface isn't in bulletin 42\n"
+    expect outcome.stdout.lines() == [
+      "bowl        open    bulletin 42 expires 2027-01-06T16:00:00Z",
+      "chute       closed  bulletin 42 expires 2027-01-06T16:00:00Z",
+      "north-face  open    bulletin 42 expires 2027-01-06T16:00:00Z",
+      "northface   closed  update 43 expires 2027-01-06T16:00:00Z",
+    ]
+  })
+}
+
+// Makes a line from a part's first fields and its entries, as in "PU1 43 1/2" and "-ridge +bowl".
+fn line_of(head: Str, until: Str, entries: Str) -> Text {
+  body = "{head} 2027-01-06T{until}:00Z 00c0ffee {entries}"
+  "{body} {crc.crc32(0, body).hex(8)}\n"
+}
+
+test "each unlisted run is warned of once, last and by name, expired or not" with scenarios {
+  with_tool(() => {
+    input = line_of("PS1 0 1/1", "09:00", "-chute +bowl")
+      + line_of("PU1 1 1/1", "09:00", "-zigzag +chute +glade")
+      + line_of("PU1 3 1/2", "16:00", "-glade -bowl +alley")
+    outcome = status_at("10:00", input)
+    expect outcome.exit_code == 0
+    expect outcome.stderr.lines() == [
+      "piste: update 3 is incomplete: missing 2 of 2",
+      "piste: bulletin 2 is missing",
+      "piste: alley isn't in bulletin 0",
+      "piste: glade isn't in bulletin 0",
+      "piste: zigzag isn't in bulletin 0",
+    ]
+  })
+}
+
+test "only the complete full bulletins with the highest number list a run" with scenarios {
+  with_tool(() => {
+    input = line_of("PS1 6 1/1", "16:00", "+older")
+      + line_of("PS1 7 1/1", "16:00", "+first")
+      + line_of("PS1 7 1/1", "15:00", "-rival")
+      + line_of("PS1 7 1/2", "16:00", "+partial")
+      + line_of("PU1 7 1/1", "16:00", "+level +unchecked")
+      + line_of("PU1 8 1/1", "16:00", "-older -first -rival -partial -level -newer")
+      + line_of("PS1 9 1/2", "16:00", "+newer +unchecked")
+    expect status_at("10:00", input).stderr.lines() == [
+      "piste: bulletin 7 is incomplete: missing 2 of 2",
+      "piste: bulletin 9 is incomplete: missing 2 of 2",
+      "piste: level isn't in bulletin 7",
+      "piste: newer isn't in bulletin 7",
+      "piste: older isn't in bulletin 7",
+      "piste: partial isn't in bulletin 7",
+    ]
+  })
+}
+
+test "no name is warned of without a complete full bulletin" with scenarios {
+  with_tool(() => {
+    update = line_of("PU1 1 1/1", "16:00", "-ridge")
+    expect status_at("10:00", update).stderr == "piste: bulletin 0 is missing\n"
+    expect status_at("10:00", line_of("PS1 0 1/2", "16:00", "+bowl") + update).stderr
+      == "piste: bulletin 0 is incomplete: missing 2 of 2\n"
   })
 }
 
@@ -610,6 +682,7 @@ test "the drawn days with updates reach all that can be said of one" with scenar
       expect said.count(words) >= 10
     }
 
+    expect said.count("isn't in bulletin") >= 10
     for words in ["but bulletin 12 is missing", "piste: bulletin 7 is missing"] {
       expect said.contains(words)
     }

@@ -127,6 +127,16 @@ fn Heard.warning(self) -> Text {
   "piste: {@bulletin.title()} is incomplete: missing {ranges.join(", ")} of {done}"
 }
 
+fn name_warnings(sorted_runs: [Text], all_heard: [Heard]) -> List<Text> {
+  full = whole_above(-1, all_heard).filter(it => not it.is_update)
+  last = full.map(it => it.sequence).max() else return []
+  updates = all_heard.map(it => it.bulletin).filter(it => it.is_update and it.sequence > last)
+  sorted_runs
+    .filter(run => updates.any(it => it.names(run)))
+    .filter(run => not full.any(it => it.sequence == last and it.names(run)))
+    .map(run => "piste: {run} isn't in bulletin {last}")
+}
+
 fn rejection(line: [u8], sent_lines: [Text]) -> Text? {
   var rest = copy line
   for sent in sent_lines { rest = rest.replace(sent, " ") }
@@ -158,5 +168,6 @@ pub fn expected(all_sent: [Sent], input: [u8], hour: Int) -> Expected {
 
   runs = Set.of(all_sent.flat_map(sent => sent.bulletin.open + sent.bulletin.closed)).keys()
   board = runs.sorted().filter_map(run => board_line(run, all_heard, hour))
+  warnings += name_warnings(runs.sorted(), all_heard)
   Expected { board, rejections, warnings }
 }

@@ -2,6 +2,7 @@
 import unicode
 import ./assembly { Assembly, Gap }
 import ./board { Ending, Row }
+import ./misspelling { Unlisted }
 import ./wire { Header, Kind, Sequence }
 
 fn title(kind: Kind, sequence: Sequence) -> Text {
@@ -12,6 +13,10 @@ fn title(kind: Kind, sequence: Sequence) -> Text {
 }
 
 pub fn missing_warning(sequence: Sequence) -> Text { "bulletin {sequence} is missing" }
+
+pub fn unlisted_warning(unlisted: Unlisted) -> Text {
+  "{unlisted.run} isn't in {title(:full, unlisted.sequence)}"
+}
 
 fn ending_text(ending: Ending) -> Text {
   match ending.lack {
