@@ -23,7 +23,7 @@ pub type Lack = incomplete(Kind) | missing
 // What one bulletin says about a run.
 data Mention { run: RunName, state: State, bulletin: Header }
 
-fn is_expired(bulletin: Header, now: Moment) -> Bool { now >= bulletin.expires }
+pub fn is_expired(bulletin: Header, now: Moment) -> Bool { now >= bulletin.expires }
 
 fn is_current(bulletin: Header, cutoff: Sequence, now: Moment) -> Bool {
   not is_expired(bulletin, now) and bulletin.sequence >= cutoff

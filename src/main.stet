@@ -9,6 +9,7 @@ import ./encoder
 import ./inbox { Inbox }
 import ./listing
 import ./misspelling
+import ./pruning
 import ./report
 import ./wire { Part }
 
@@ -18,6 +19,8 @@ type Command =
   | encode(file: cli.FileOrDash?, EncodeOptions)
   // print each run's status from the parts that were received
   | status(file: cli.FileOrDash?, StatusOptions)
+  // print the parts that were received, without expired ones, repeats or other text
+  | prune(file: cli.FileOrDash?, PruneOptions)
 
 data EncodeOptions {
   sequence: wire.Sequence,  // the bulletin's number, higher than any sent before
@@ -29,9 +32,14 @@ data StatusOptions {
   at: Moment,  // the time to report on, such as 2027-01-06T09:30:00Z
 }
 
+data PruneOptions {
+  at: Moment,  // the time from which the new inbox is used, such as 2027-01-06T09:30:00Z
+}
+
 Command is cli.Cli
 EncodeOptions is cli.Cli { sequence as "--sequence N", expires as "--expires TIME" }
 StatusOptions is cli.Cli { at as "--at TIME" }
+PruneOptions is cli.Cli { at as "--at TIME" }
 
 const exit_bad_input: u8 = 1
 const exit_unreadable: u8 = 2
@@ -45,6 +53,10 @@ fn print(text: Str) -> u8 {
   0
 }
 
+fn print_parts(parts: [Part]) -> u8 {
+  print(parts.map(each_part => "{each_part.line()}\n").join(""))
+}
+
 fn encode(input: Path?, options: EncodeOptions) -> u8 {
   bytes = io.reader_or_stdin(input).read_all()
   entries = listing.parse(bytes.utf8_lossy()) catch e {
@@ -56,11 +68,10 @@ fn encode(input: Path?, options: EncodeOptions) -> u8 {
   }
 
   kind: wire.Kind = if options.update { :update } else { :full }
-  parts = encoder.split(kind, options.sequence, options.expires, entries)
-  print(parts.map(each_part => "{each_part.line()}\n").join(""))
+  print_parts(encoder.split(kind, options.sequence, options.expires, entries))
 }
 
-// The valid parts in the input, each once.
+// The valid parts in the input, each once, in the order in which they first arrived.
 data Received { parts: List<Part>, has_rejects: Bool }
 
 fn receive(input: Path?) -> Received {
@@ -105,11 +116,17 @@ fn show_status(input: Path?, options: StatusOptions) -> u8 {
   if exit_code == 0 and received.has_rejects { exit_bad_input } else { exit_code }
 }
 
+// Rejected lines don't change the exit code, since clearing them is the job.
+fn prune(input: Path?, options: PruneOptions) -> u8 {
+  print_parts(pruning.kept_parts(receive(input).parts, options.at))
+}
+
 fn main() -> u8 {
   command = cli.read<Command>("piste") catch e { return cli.report(e) }
   match command {
     :encode(file, options) => encode(file?.path(), options)
     :status(file, options) => show_status(file?.path(), options)
+    :prune(file, options) => prune(file?.path(), options)
   } catch e {
     io.report(exit_unreadable, "piste: {e}")
   }

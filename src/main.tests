@@ -560,6 +560,93 @@ test "status with no parts, no file or no time" with scenarios {
   })
 }
 
+fn prune_at(hour: Str, input: [u8]) -> CommandResult {
+  run_command("prune --at 2027-01-06T{hour}:00Z", input)
+}
+
+const north_face_closed_43 = "PU1 43 1/1 2027-01-06T16:00:00Z 6dec05dd -north-face df7e61e0"
+const stale_half_of_40 = "PS1 40 1/2 2027-01-05T16:00:00Z 73e5085f -bowl +chute dd293a2b"
+
+test "prune leaves out yesterday's parts, and doesn't change the file" with scenarios {
+  with_tool(() => {
+    input = """
+      {stale_half_of_40}
+      PS1 40 2/2 2027-01-05T16:00:00Z 73e5085f +meadow +north-face a76ffedd
+      PU1 41 1/1 2027-01-05T16:00:00Z 37c661b7 -meadow 933e32ea
+      {short_42}
+
+      """
+    scenarios.write_file("inbox.txt", input)
+    expect run_command("prune --at 2027-01-06T10:00:00Z inbox.txt") == printed(short_42)
+    expect scenarios.read_file("inbox.txt") == input
+    expect run_command("prune --at 2027-01-06T10:00:00Z -", input) == printed(short_42)
+    expect prune_at("16:00", input) == CommandResult {}
+  })
+}
+
+test "prune prints each part once, where it first arrived" with scenarios {
+  with_tool(() => {
+    first = "PS1 42 1/2 2027-01-06T16:00:00Z 156f92c4 -chute -gully 3dbe6276"
+    second = "PS1 42 2/2 2027-01-06T16:00:00Z 156f92c4 +bowl +north-face 777a7791"
+    update = north_face_closed_43
+    input = "{update}\n{second}\n{stale_half_of_40}\n{update}\n{first}\n{second}\n"
+    expect prune_at("10:00", input) == printed("{update}\n{second}\n{first}")
+  })
+}
+
+test "prune clears other text and reports it, but exits 0" with scenarios {
+  with_tool(() => {
+    input = """
+      09:12 Patrol: {short_42}{north_face_closed_43}
+      {north_face_closed_43.replace("north", "nort")}
+
+      see you at the hut
+
+      """
+    expect prune_at("10:00", input) == CommandResult {
+      stdout: "{short_42}\n{north_face_closed_43}\n",
+      stderr: partly_rejected(1)
+        + "piste: line 2 is rejected: its checksum is wrong or missing\n"
+        + "piste: line 4 is rejected: its checksum is wrong or missing\n",
+    }
+  })
+}
+
+test "prune keeps a superseded part until the instant that it expires" with scenarios {
+  with_tool(() => {
+    expired = "PS1 40 1/1 2027-01-06T10:00:00Z a721210b -bowl +chute 4a611ccc"
+    superseded = "PS1 41 1/1 2027-01-06T10:00:01Z 481c84eb +bowl +chute 90b6016a"
+    expect prune_at("10:00", "{expired}\n{superseded}\n{short_42}\n")
+      == printed("{superseded}\n{short_42}")
+  })
+}
+
+test "prune drops leading zeros, and gives no warning of what's missing" with scenarios {
+  with_tool(() => {
+    padded = "PU1 044 02/2 2027-01-06T16:00:00Z a721210b +chute c37b39e3"
+    plain = "PU1 44 2/2 2027-01-06T16:00:00Z a721210b +chute f930c72f"
+    input = each("{short_42}\n{padded}\n{plain}\n", "{short_42}\n{padded}\n")
+    expect prune_at("10:00", input) == printed("{short_42}\n{plain}")
+  })
+}
+
+test "prune keeps both versions of a part, with their entries as they came" with scenarios {
+  with_tool(() => {
+    input = line_of("PS1 42 1/1", "16:00", "+bowl -north--face")
+      + line_of("PS1 42 1/1", "16:00", "-north--face +bowl")
+    expect prune_at("10:00", input) == CommandResult { stdout: input }
+  })
+}
+
+test "prune with no parts, no file or no time" with scenarios {
+  with_tool(() => {
+    expect prune_at("10:00", "") == CommandResult {}
+    expect run_command("prune --at 2027-01-06T10:00:00Z nowhere.txt")
+      == message_only(2, "\"nowhere.txt\": no such file or folder")
+    expect run_command("prune", input: morning_1) == message_only(2, "--at is needed (see --help)")
+  })
+}
+
 test "a reader that goes away ends the tool with 141" with scenarios {
   with_tool(() => {
     process = start_command("{encode_morning} runs.txt")

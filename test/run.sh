@@ -34,6 +34,11 @@ if [ -w /dev/full ]; then
   code=0
   { cat out; echo noise; } | "$PROGRAM" status --at 2027-01-06T09:00:00Z > /dev/full 2> err || code=$?
   [ "$code" = 3 ]
+
+  # An inbox that wasn't written whole mustn't take the old one's place.
+  code=0
+  "$PROGRAM" prune --at 2027-01-06T09:00:00Z out > /dev/full 2> err || code=$?
+  [ "$code" = 3 ]
 fi
 
 expect_exit 0 "$PROGRAM" --help
