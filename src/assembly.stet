@@ -205,7 +205,7 @@ pub fn Arrivals.of(parts: [Part]) -> Arrivals {
 
 pub fn Arrivals.is_complete(self, bulletin: Header) -> Bool { @complete.has(bulletin) }
 
-fn Arrivals.is_superseded(self, bulletin: Header) -> Bool { bulletin.sequence < @cutoff }
+pub fn Arrivals.is_superseded(self, bulletin: Header) -> Bool { bulletin.sequence < @cutoff }
 
 // Under one number, the updates come before the full bulletins.
 pub spec fn is_in_order(a: Header, b: Header) -> Bool {

@@ -647,6 +647,58 @@ test "prune with no parts, no file or no time" with scenarios {
   })
 }
 
+// At noon, `needed` and `spare` have expired, and `rest` hasn't.
+fn check_pruned(rest: Str, needed: Str, spare: Str = "") {
+  expect prune_at("12:00", "{needed}{spare}{rest}") == CommandResult { stdout: "{needed}{rest}" }
+  expect prune_at("16:00", "{needed}{spare}{rest}") == CommandResult {}
+}
+
+test "pruning an expired closure doesn't reopen its run" with scenarios {
+  with_tool(() => {
+    input = "{full_42}\n{ridge_closed_43}\n"
+    expect prune_at("12:00", input) == CommandResult { stdout: input }
+    expect status_at("12:00", input).stdout.contains("ridge  unknown  update 43 expired")
+    check_pruned("{full_42}\n", needed: line_of("PS1 42 1/1", "12:00", "-ridge"))
+  })
+}
+
+test "prune keeps all of an expired bulletin that supersedes an opening" with scenarios {
+  with_tool(() => {
+    check_pruned(
+      "{full_42}\n",
+      needed: each(
+        line_of("PS1 43 1/2", "12:00", "-chute") + line_of("PS1 43 2/2", "12:00", "+gully"),
+        line_of("PU1 43 1/2", "12:00", "-chute") + line_of("PU1 43 2/2", "12:00", "+ridge"),
+      ),
+    )
+  })
+}
+
+test "prune drops an expired bulletin that holds back no opening" with scenarios {
+  with_tool(() => {
+    check_pruned(
+      "{full_42}\n",
+      needed: "",
+      spare: each(
+        line_of("PU1 41 1/1", "12:00", "-ridge"),
+        line_of("PS1 42 1/1", "12:00", "-chute +ridge"),
+        line_of("PU1 43 1/1", "12:00", "-chute +gully -meadow"),
+      ),
+    )
+
+    // What hasn't expired has the last word on Ridge.
+    newer = line_of("PU1 44 1/1", "16:00", each("+ridge", "-ridge"))
+    check_pruned("{full_42}\n{newer}", needed: "", spare: "{ridge_closed_43}\n")
+  })
+}
+
+test "prune keeps nothing expired below a complete full bulletin" with scenarios {
+  with_tool(() => {
+    spare = "{ridge_closed_43}\n" + line_of("PS1 44 1/1", "12:00", "-ridge")
+    check_pruned("{full_42}\n", needed: line_of("PS1 45 1/1", "12:00", "+ridge"), spare)
+  })
+}
+
 test "a reader that goes away ends the tool with 141" with scenarios {
   with_tool(() => {
     process = start_command("{encode_morning} runs.txt")
