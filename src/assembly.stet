@@ -207,6 +207,11 @@ pub fn Arrivals.is_complete(self, bulletin: Header) -> Bool { @complete.has(bull
 
 pub fn Arrivals.is_superseded(self, bulletin: Header) -> Bool { bulletin.sequence < @cutoff }
 
+// Whether this is an update, and the number below it is missing.
+pub fn Arrivals.shows_hole(self, bulletin: Header) -> Bool {
+  bulletin.kind == :update and bulletin.sequence > 0 and @missing.has(bulletin.sequence - 1)
+}
+
 // Under one number, the updates come before the full bulletins.
 pub spec fn is_in_order(a: Header, b: Header) -> Bool {
   a.sequence < b.sequence or (a.sequence == b.sequence and (a.kind == :update or b.kind == :full))

@@ -699,6 +699,28 @@ test "prune keeps nothing expired below a complete full bulletin" with scenarios
   })
 }
 
+test "prune keeps an expired, incomplete bulletin that has yet to open a run" with scenarios {
+  with_tool(() => {
+    head = each("PS1 42 2/2", "PS1 43 2/2", "PU1 43 2/2")
+    check_pruned("{full_42}\n", needed: line_of(head, "12:00", "+bowl +glade"))
+    check_pruned("{full_42}\n", needed: "", spare: line_of(head, "12:00", "+bowl +glade +ridge"))
+    check_pruned("{full_42}\n", needed: "", spare: line_of("PS1 41 2/2", "12:00", "+bowl"))
+  })
+}
+
+test "prune keeps an expired update that shows a hole above an opening" with scenarios {
+  with_tool(() => {
+    update = line_of("PU1 44 1/1", "12:00", "-chute")
+    check_pruned("{full_42}\n", needed: update)
+    check_pruned(
+      "{full_42}\n",
+      needed: "",
+      spare: line_of("PU1 43 1/1", "12:00", "-gully") + update,
+    )
+    check_pruned(line_of("PU1 45 1/1", "16:00", "+bowl"), needed: "", spare: update)
+  })
+}
+
 test "a reader that goes away ends the tool with 141" with scenarios {
   with_tool(() => {
     process = start_command("{encode_morning} runs.txt")
@@ -749,8 +771,11 @@ fn send(bulletin: Bulletin) -> Sent {
   Sent { bulletin, lines: outcome.stdout.lines().map(line => "{line}") }
 }
 
-// Sends a day's bulletins over a bad link, and compares all that `status` says with the model.
-fn check_day(seed: u64, has_updates: Bool) -> CommandResult {
+// What was sent, what arrived, and the hour at which it's read.
+data Day { all_sent: List<Sent>, input: List<u8>, hour: Int }
+
+// Sends a day's bulletins over a bad link.
+fn draw_day(seed: u64, has_updates: Bool) -> Day {
   var rng = random.new(seed), all_sent = List<Sent>()
   for _ in 0..rng.between(1, if has_updates { 6 } else { 4 }) {
     is_update = has_updates and rng.chance(0.7)
@@ -759,7 +784,12 @@ fn check_day(seed: u64, has_updates: Bool) -> CommandResult {
 
   risk = [0.0, 0.2, 0.5, 0.9][rng.below(4)]
   input = link.carry(all_sent.flat_map(sent => sent.lines), risk, edit rng)
-  hour = rng.between(9, 12)
+  Day { all_sent, input, hour: rng.between(9, 12) }
+}
+
+// Compares all that `status` says with the model.
+fn check_day(seed: u64, has_updates: Bool) -> CommandResult {
+  Day { all_sent, input, hour } = draw_day(seed, has_updates)
   outcome = run_command("status --at {time_at(hour)}", input)
 
   expected = model.expected(all_sent, input, hour)
@@ -825,5 +855,57 @@ test "the drawn days with updates reach all that can be said of one" with scenar
     for words in ["but bulletin 12 is missing", "piste: bulletin 7 is missing"] {
       expect said.contains(words)
     }
+  })
+}
+
+// Returns the model's open rows, each cut at its ending.
+fn open_rows(all_sent: [Sent], input: [u8], hour: Int) -> List<(Text, Bool)> {
+  model.expected(all_sent, input, hour).board
+    .filter(row => row.contains(" open "))
+    .map(row => (copy row.cut(',').0, row.has(',')))
+}
+
+// Prunes a day's inbox, and has the model judge the new one. Returns whether an expired part
+// stayed.
+fn check_pruned_day(seed: u64, has_updates: Bool) -> Bool {
+  Day { all_sent, input, hour } = draw_day(seed, has_updates)
+  outcome = run_command("prune --at {time_at(hour)}", input)
+  expect outcome.exit_code == 0
+
+  rejections = model.expected(all_sent, input, hour).rejections
+  expect outcome.stderr.lines().size == rejections.size
+  for index, message in outcome.stderr.lines() { expect message.starts_with(rejections[index]) }
+
+  arrived = all_sent.flat_map(sent => sent.lines).filter(line => input.contains(line))
+  unexpired = arrived.filter(line => not any it in 10..=hour { line.contains(time_at(it)) })
+  kept = arrived.filter(line => unexpired.has(line) or outcome.stdout.contains(line))
+  in_order = kept.sorted_by(line => input.find_bytes(line) else panic("it arrived"))
+  expect outcome.stdout == in_order.map(line => "{line}\n").join("")
+
+  for later in hour..=13 {
+    (before, after) =
+      (open_rows(all_sent, input, later), open_rows(all_sent, outcome.stdout, later))
+    expect after.map(row => row.0) == before.map(row => row.0)
+    for index, (_, had_ending) in before { expect after[index].1 or not had_ending }
+  }
+
+  expect run_command("prune --at {time_at(hour)}", outcome.stdout)
+    == CommandResult { stdout: outcome.stdout }
+  kept.size > unexpired.size
+}
+
+test "pruning opens no run and hides no loss, whatever the link does" (seed: u64, has_updates: Bool)
+    with scenarios {
+  with_tool(() => { _ = check_pruned_day(seed, has_updates) })
+}
+
+test "the drawn days reach inboxes in which an expired part has to stay" with scenarios {
+  with_tool(() => {
+    var days = 0
+    for seed in 0..60 {
+      if check_pruned_day(u64(seed), has_updates: true) { days += 1 }
+    }
+
+    expect days >= 10
   })
 }

@@ -1,5 +1,5 @@
 // Decides which parts stay in an inbox. An expired bulletin goes, unless the board would then show
-// a run open that it mustn't.
+// a run open that it mustn't, or take the ending off an open row.
 import ./assembly { Arrivals }
 import ./board { Row, is_expired }
 import ./runs { RunName }
@@ -29,6 +29,23 @@ fn Openings.any_held_back(self, received: Part, is_complete: Bool) -> Bool {
   })
 }
 
+// Whether an incomplete bulletin, of which these parts have arrived, has yet to confirm an opening.
+fn Openings.any_unconfirmed(self, sequence: Sequence, own: [Part]) -> Bool {
+  // With a Set, the search costs no more than the bulletin's own entries, however many are open.
+  entries = own.flat_map(received => received.entries)
+  confirmed = Set.of(entries.filter(entry => entry.state == :open).map(entry => entry.run))
+  @oldest_first.first_where(row => not confirmed.has(row.run)) is some(oldest)
+    and oldest.bulletin.sequence <= sequence
+}
+
+// `own` is all that has arrived of the bulletin.
+fn is_needed(bulletin: Header, own: [Part], arrivals: Arrivals, openings: Openings) -> Bool {
+  is_complete = arrivals.is_complete(bulletin)
+  own.any(received => openings.any_held_back(received, is_complete))
+    or (not is_complete and openings.any_unconfirmed(bulletin.sequence, own))
+    or (arrivals.shows_hole(bulletin) and openings.any_below(bulletin.sequence - 1))
+}
+
 // Returns the parts that stay, in the order given.
 pub fn kept_parts(parts: [Part], now: Moment) -> List<Part> {
   unexpired = parts.filter(received => not is_expired(received.header, now))
@@ -42,8 +59,7 @@ pub fn kept_parts(parts: [Part], now: Moment) -> List<Part> {
   // A bulletin stays with all of its parts, since it only supersedes while it's complete.
   var needed = Set<Header>()
   for bulletin, own in candidates.group_by(received => received.header) {
-    is_complete = arrivals.is_complete(bulletin)
-    if own.any(received => openings.any_held_back(received, is_complete)) { needed.add(bulletin) }
+    if is_needed(bulletin, own, arrivals, openings) { needed.add(bulletin) }
   }
 
   parts.filter(received => not is_expired(received.header, now) or needed.has(received.header))
