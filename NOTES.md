@@ -89,4 +89,8 @@ A *bulletin* is either a full bulletin or an update, unless a rule says which.
 - `prune` prints the parts that it keeps in the order in which they first arrived. It drops leading
   zeros, so parts that differ only in those are repeats. It leaves a part's names, and the order of
   its entries, as they are.
+- `prune` keeps an expired bulletin only if no higher full bulletin is complete, and one of these is
+  true. A run that the unexpired parts alone would show open is one that it closes, under as high a
+  number, or supersedes, or gives an ending, by being incomplete or by showing a hole. Or it's
+  numbered as high as an unexpired bulletin that's still awaited, and could yet be completed.
 - `prune` keeps all that has arrived of an expired bulletin, or none of it, and doesn't say which.

@@ -721,6 +721,20 @@ test "prune keeps an expired update that shows a hole above an opening" with sce
   })
 }
 
+test "prune keeps an expired closure for an older bulletin that's still arriving" with scenarios {
+  with_tool(() => {
+    (first, last) =
+      (line_of("PS1 42 1/2", "16:00", "-chute"), line_of("PS1 42 2/2", "16:00", "+ridge"))
+    closure = "{ridge_closed_43}\n"
+    check_pruned(first, needed: closure, spare: line_of("PU1 41 1/1", "12:00", "-ridge"))
+    expect status_at("13:00", prune_at("12:00", first + closure).stdout + last).stdout
+      .contains("ridge  unknown  update 43 expired")
+
+    // With two versions of a part, it can never be complete.
+    check_pruned(first + line_of("PS1 42 1/2", "16:00", "-gully"), needed: "", spare: closure)
+  })
+}
+
 test "a reader that goes away ends the tool with 141" with scenarios {
   with_tool(() => {
     process = start_command("{encode_morning} runs.txt")

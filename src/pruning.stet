@@ -46,10 +46,21 @@ fn is_needed(bulletin: Header, own: [Part], arrivals: Arrivals, openings: Openin
     or (arrivals.shows_hole(bulletin) and openings.any_below(bulletin.sequence - 1))
 }
 
+// Returns the lowest number of a bulletin that may yet be completed. Its missing parts could open
+// any run.
+fn oldest_pending(unexpired: [Part]) -> Sequence? {
+  Arrivals.of(unexpired)
+    .awaited()
+    .filter(((_, arrived)) => not arrived.has_conflict)
+    .map(((bulletin, _)) => bulletin.sequence)
+    .min()
+}
+
 // Returns the parts that stay, in the order given.
 pub fn kept_parts(parts: [Part], now: Moment) -> List<Part> {
   unexpired = parts.filter(received => not is_expired(received.header, now))
   openings = Openings.of(board.rows(unexpired, now))
+  pending = oldest_pending(unexpired)
   arrivals = Arrivals.of(parts)
 
   // The newest complete full bulletin holds back all that those below it would.
@@ -59,7 +70,8 @@ pub fn kept_parts(parts: [Part], now: Moment) -> List<Part> {
   // A bulletin stays with all of its parts, since it only supersedes while it's complete.
   var needed = Set<Header>()
   for bulletin, own in candidates.group_by(received => received.header) {
-    if is_needed(bulletin, own, arrivals, openings) { needed.add(bulletin) }
+    may_be_needed = pending is some(oldest) and oldest <= bulletin.sequence
+    if may_be_needed or is_needed(bulletin, own, arrivals, openings) { needed.add(bulletin) }
   }
 
   parts.filter(received => not is_expired(received.header, now) or needed.has(received.header))
