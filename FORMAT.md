@@ -77,4 +77,5 @@ bulletins: `, but bulletin K is missing`, `, but bulletin M is incomplete` or
 full one.
 
 A reader warns of each incomplete bulletin and each missing number, unless a higher full bulletin is
-complete.
+complete. Then it warns of each run that a valid part of an update above N names, and no complete
+full bulletin numbered N lists, where N is the highest number of a complete full bulletin.

@@ -2,7 +2,8 @@
 
 A command that sends ski run bulletins over a link that carries 160 characters at a time. `encode`
 turns a list of runs into numbered parts. `status` reads the parts that arrived, even if they're
-shuffled, repeated or damaged, and prints each run's status as of a given time.
+shuffled, repeated or damaged, and prints each run's status as of a given time. `prune` clears out
+the parts that have expired.
 
 One good part is enough to close a run. Opening one takes a whole, unexpired bulletin that's newer
 than whatever last closed it. A *full* bulletin, whose parts begin `PS1`, speaks for the whole
@@ -54,11 +55,11 @@ A valid part counts wherever it stands in a line, so parts may run together, or 
 text that isn't white space, and as `rejected` if it has only such text. It also says which parts of
 a bulletin are still missing.
 
-Both commands read standard input if there's no file, or it's `-`.
+All three commands read standard input if there's no file, or it's `-`.
 
 | Exit code | Meaning |
 |-|-|
-| 0 | All is well, though parts or whole bulletins may be missing. |
+| 0 | All is well, though parts or whole bulletins may be missing, and `prune` may have cleared rejected lines. |
 | 1 | `encode` found a mistake and printed no parts, or `status` rejected all or some of a line and printed the statuses from the rest. |
 | 2 | The command line is wrong, or the input can't be read. |
 | 3 | The output couldn't be written. |
@@ -92,6 +93,11 @@ most, which names the highest bulletin that's missing or incomplete.
     bunny-hill  open  bulletin 44 expires 2027-01-06T16:00:00Z, but bulletin 45 is missing
     north-face  open  update 46 expires 2027-01-06T16:00:00Z
 
+A misspelled closure closes another run, and leaves the real one open. So if an update above the last
+complete full bulletin names a run that the bulletin doesn't list, standard error says so.
+
+    piste: northface isn't in bulletin 44
+
 There are two limits:
 
 - If the very last update is lost, no reader can tell until a later one arrives.
@@ -100,6 +106,34 @@ There are two limits:
 
 An update that's mistyped as 450 hides lower numbers for its own runs, and makes 449 missing. The way
 out is a full bulletin numbered above it.
+
+## Pruning
+
+`prune` prints a clean inbox to use from then on, and never changes the file. It leaves out expired
+parts, repeats, and all text that isn't a valid part. The rest come one to a line, in the order in
+which they first arrived, even if they're superseded or incomplete. It reports rejected lines as
+`status` does, but exits 0. Here 43 has expired, and goes.
+
+    $ echo 'see you at the hut' >> inbox.txt
+    $ piste prune --at 2027-01-06T14:00:00Z inbox.txt > new.txt && mv new.txt inbox.txt
+    piste: line 6 is rejected: its checksum is wrong or missing
+    $ cut -d ' ' -f 1-4 inbox.txt
+    PS1 42 1/1 2027-01-06T16:00:00Z
+    PS1 44 1/1 2027-01-06T16:00:00Z
+    PU1 45 1/1 2027-01-06T16:00:00Z
+    PU1 46 1/1 2027-01-06T16:00:00Z
+
+**An expired bulletin stays while it keeps an older one from showing a run open,** or gives an open
+row its ending. Had 47 closed Bunny Hill until 15:00, dropping it then would open the run again on
+the word of 44. So it would stay until 44 had expired or been replaced. For the same reason, one
+stays while an unexpired bulletin, numbered no higher, is still arriving.
+
+What has gone is forgotten:
+
+- An older bulletin that only begins to arrive afterward can open a run that a pruned one had closed.
+- An unexpired closure counts again if what superseded it has gone.
+- A pruned number is reported as missing if the update above it stays.
+- Names in updates aren't checked once the last full bulletin has gone.
 
 ## What's proved
 

@@ -39,6 +39,18 @@ echo 'open Run 4' | update 3 | cat older - | status > board 2> err
 [ "$(grep -c ', but bulletin 2 is missing$' board)" -eq 150000 ]
 [ "$(cat err)" = "piste: bulletin 2 is missing" ]
 
+# Each misspelled name in an update is warned of.
+sed 's/Run/Rum/' runs.txt | update 2 | cat older - | status > board 2> err
+[ "$(grep -c "^piste: rum-[0-9]* isn't in bulletin 1\$" err)" -eq 200000 ]
+
+# Pruning drops repeats, and an expired bulletin unless it holds back an older one.
+prune() { "$PROGRAM" prune --at 2027-01-06T09:00:00Z; }
+"$PROGRAM" encode --sequence 2 --expires 2027-01-06T09:00:00Z runs.txt > expired
+cat expired parts parts | prune > pruned
+cmp pruned parts
+cat older expired older | prune > pruned
+cat older expired | cmp pruned -
+
 # All on one line, with nothing between them.
 tr -d '\n' < parts | status > board 2> err
 [ "$(count open) $(count closed) $(count unknown)" = "150000 50000 0" ]
