@@ -1,10 +1,17 @@
 // Finds the names in updates that the last full bulletin lacks, since they may be misspelled.
 import ./assembly { Arrivals }
+import ./rules { arrived_whole, is_last_full, is_unlisted, is_whole_full, names }
 import ./runs { RunName }
-import ./wire { Part, Sequence }
+import ./wire { Header, Part, Sequence }
 
 // Returns the highest number of a complete full bulletin, expired or not.
 fn last_full(parts: [Part], arrivals: Arrivals) -> Sequence? {
+  proved require every bulletin: Header {
+    arrivals.is_complete(bulletin) == arrived_whole(parts, bulletin)
+  }
+
+  claim every sequence: Sequence { (result == some(sequence)) == is_last_full(parts, sequence) }
+
   parts
     .filter_map(Part { header, .. } => {
       if header.kind == :full and arrivals.is_complete(header) { header.sequence } else { none }
@@ -17,17 +24,55 @@ pub data Unlisted { run: RunName, sequence: Sequence }
 
 // Returns each such run once, in order of name.
 pub fn unlisted_runs(parts: [Part], arrivals: Arrivals) -> List<Unlisted> {
+  proved require every bulletin: Header {
+    arrivals.is_complete(bulletin) == arrived_whole(parts, bulletin)
+  }
+
+  claim every it: Unlisted {
+    result.has(it) == (is_last_full(parts, it.sequence) and is_unlisted(parts, it.run, it.sequence))
+  }
+
+  claim every at in 1..result.size { result[at - 1].run < result[at].run }
+
   sequence = last_full(parts, arrivals) else return []
   var unlisted = Set<RunName>()
-  for Part { header, entries, .. } in parts {
+  for at, Part { header, entries, .. } in parts {
+    invariant every run: RunName {
+      unlisted.has(run) == any update in parts[..at] {
+        update.header.kind == :update and update.header.sequence > sequence and names(update, run)
+      }
+    }
+
     if header.kind == :update and header.sequence > sequence {
-      for entry in entries { unlisted.add(entry.run) }
+      spec before = unlisted
+      for done, entry in entries {
+        invariant every run: RunName {
+          unlisted.has(run) == (before.has(run) or any it in entries[..done] { it.run == run })
+        }
+
+        unlisted.add(entry.run)
+      }
     }
   }
 
-  for Part { header, entries, .. } in parts {
+  spec named = unlisted
+  for at, Part { header, entries, .. } in parts {
+    invariant every run: RunName {
+      unlisted.has(run)
+        == (named.has(run) and not any full in parts[..at] {
+          is_whole_full(parts, full.header, sequence) and names(full, run)
+        })
+    }
+
     if header.kind == :full and header.sequence == sequence and arrivals.is_complete(header) {
-      for entry in entries { unlisted.swap_remove(entry.run) }
+      spec before = unlisted
+      for done, entry in entries {
+        invariant every run: RunName {
+          unlisted.has(run) == (before.has(run) and not any it in entries[..done] { it.run == run })
+        }
+
+        unlisted.swap_remove(entry.run)
+      }
     }
   }
 

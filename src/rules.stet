@@ -175,3 +175,23 @@ pub spec fn is_highest_ending(parts: [Part], named: Ending?, run: Str, cited: In
       }
     }
 }
+
+pub spec fn is_whole_full(parts: [Part], bulletin: Header, sequence: Int) -> Bool {
+  bulletin.kind == :full and bulletin.sequence == sequence and arrived_whole(parts, bulletin)
+}
+
+// This is the highest number of a complete full bulletin.
+pub spec fn is_last_full(parts: [Part], sequence: Int) -> Bool {
+  (any full in parts { is_whole_full(parts, full.header, sequence) })
+    and not newer_full_arrived_whole(parts, sequence)
+}
+
+// An update above this number names the run, and no complete full bulletin under it does.
+pub spec fn is_unlisted(parts: [Part], run: Str, sequence: Int) -> Bool {
+  (any update in parts {
+    update.header.kind == :update and update.header.sequence > sequence and names(update, run)
+  })
+    and not any full in parts {
+      is_whole_full(parts, full.header, sequence) and names(full, run)
+    }
+}
