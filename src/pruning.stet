@@ -2,24 +2,56 @@
 // a run open that it mustn't, or take the ending off an open row.
 import ./assembly { Arrivals }
 import ./board { Row, is_expired }
+import ./rules {
+  arrived_whole, bears_on, is_missing, is_opened_by, is_pending, must_stay, says, unexpired_at,
+}
 import ./runs { RunName }
 import ./wire { Header, Part, Sequence }
 
 // The rows that would be open if every expired part went.
 type Openings { oldest_first: List<Row>, cited: Map<RunName, Sequence> }
+  claim every at in 1..@oldest_first.size {
+    @oldest_first[at - 1].bulletin.sequence <= @oldest_first[at].bulletin.sequence
+  }
+  claim every row in @oldest_first { @cited.get(row.run) == some(row.bulletin.sequence) }
+  claim every run, _ in @cited {
+    any row in @oldest_first { row.run == run }
+  }
 
-fn Openings.of(rows: [Row]) -> Openings {
+fn Openings.of(unexpired: [Part], now: Moment) -> Openings {
+  claim every row in result.oldest_first {
+    is_opened_by(unexpired, row.run, row.bulletin.sequence, now)
+  }
+
+  claim every run: RunName {
+    every cited: Sequence {
+      if is_opened_by(unexpired, run, cited, now) {
+        any row in result.oldest_first { row.run == run and row.bulletin.sequence == cited }
+      }
+    }
+  }
+
+  rows = board.rows(unexpired, now)
   oldest_first = rows.filter(row => row.status == :open).sorted_by(row => row.bulletin.sequence)
   cited = Map.of(oldest_first, row => (row.run, row.bulletin.sequence))
   Openings { oldest_first, cited }
 }
 
 fn Openings.any_below(self, sequence: Int) -> Bool {
+  claim result == any row in @oldest_first { row.bulletin.sequence < sequence }
+
   @oldest_first.first() is some(oldest) and oldest.bulletin.sequence < sequence
 }
 
 // Whether the part closes or supersedes an opening.
 fn Openings.any_held_back(self, received: Part, is_complete: Bool) -> Bool {
+  claim result == any row in @oldest_first {
+    (says(received, :closed, row.run) and row.bulletin.sequence <= received.header.sequence)
+      or (is_complete
+        and row.bulletin.sequence < received.header.sequence
+        and (received.header.kind == :full or says(received, :open, row.run)))
+  }
+
   Header { sequence, kind, .. } = received.header
   if is_complete and kind == :full and @any_below(sequence) { return true }
 
@@ -31,9 +63,21 @@ fn Openings.any_held_back(self, received: Part, is_complete: Bool) -> Bool {
 
 // Whether an incomplete bulletin, of which these parts have arrived, has yet to confirm an opening.
 fn Openings.any_unconfirmed(self, sequence: Sequence, own: [Part]) -> Bool {
+  claim result == any row in @oldest_first {
+    row.bulletin.sequence <= sequence and not any received in own { says(received, :open, row.run) }
+  }
+
   // With a Set, the search costs no more than the bulletin's own entries, however many are open.
   entries = own.flat_map(received => received.entries)
   confirmed = Set.of(entries.filter(entry => entry.state == :open).map(entry => entry.run))
+  prove every run: RunName {
+    confirmed.has(run) == any entry in entries { entry.state == :open and entry.run == run }
+  }
+
+  prove every run: RunName {
+    confirmed.has(run) == any received in own { says(received, :open, run) }
+  }
+
   @oldest_first.first_where(row => not confirmed.has(row.run)) is some(oldest)
     and oldest.bulletin.sequence <= sequence
 }
@@ -46,33 +90,94 @@ fn is_needed(bulletin: Header, own: [Part], arrivals: Arrivals, openings: Openin
     or (arrivals.shows_hole(bulletin) and openings.any_below(bulletin.sequence - 1))
 }
 
+proof fn needed_by_own_parts(
+  parts: [Part],
+  bulletin: Header,
+  own: [Part],
+  arrivals: Arrivals,
+  openings: Openings,
+) {
+  require arrivals.is_complete(bulletin) == arrived_whole(parts, bulletin)
+  require arrivals.shows_hole(bulletin)
+    == (bulletin.kind == :update and is_missing(parts, bulletin.sequence - 1))
+  require own.size > 0
+  require every received in own { received.header == bulletin and parts.has(received) }
+  require every received in parts { received.header != bulletin or own.has(received) }
+  claim is_needed(bulletin, own, arrivals, openings) == any row in openings.oldest_first {
+    bears_on(parts, bulletin, row.run, row.bulletin.sequence)
+  }
+}
+
 // Returns the lowest number of a bulletin that may yet be completed. Its missing parts could open
 // any run.
 fn oldest_pending(unexpired: [Part]) -> Sequence? {
-  Arrivals.of(unexpired)
-    .awaited()
+  claim every older: Header {
+    if is_pending(unexpired, older) { result is some(oldest) and oldest <= older.sequence }
+  }
+
+  claim if result is some(oldest) {
+    any older: Header { is_pending(unexpired, older) and older.sequence == oldest }
+  }
+
+  awaited = Arrivals.of(unexpired).awaited()
+  prove every pair in awaited { is_pending(unexpired, pair.0) == not pair.1.has_conflict }
+  prove every older: Header {
+    if is_pending(unexpired, older) {
+      any pair in awaited { pair.0 == older }
+    }
+  }
+
+  awaited
     .filter(((_, arrived)) => not arrived.has_conflict)
     .map(((bulletin, _)) => bulletin.sequence)
     .min()
 }
 
-// Returns the parts that stay, in the order given.
-pub fn kept_parts(parts: [Part], now: Moment) -> List<Part> {
+// Returns the expired bulletins that have to stay.
+fn needed_bulletins(parts: [Part], now: Moment) -> Set<Header> {
+  claim every received in parts {
+    result.has(received.header)
+      == (now >= received.header.expires and must_stay(parts, received.header, now))
+  }
+
   unexpired = parts.filter(received => not is_expired(received.header, now))
-  openings = Openings.of(board.rows(unexpired, now))
+  prove unexpired == unexpired_at(parts, now)
+  openings = Openings.of(unexpired, now)
   pending = oldest_pending(unexpired)
   arrivals = Arrivals.of(parts)
 
-  // The newest complete full bulletin holds back all that those below it would.
-  candidates =
-    parts.filter(it => is_expired(it.header, now) and not arrivals.is_superseded(it.header))
-
-  // A bulletin stays with all of its parts, since it only supersedes while it's complete.
   var needed = Set<Header>()
-  for bulletin, own in candidates.group_by(received => received.header) {
+  groups = parts.group_by(received => received.header)
+  for bulletin, own in groups {
+    invariant every it: Header {
+      needed.has(it)
+        == (groups.has(it)
+          and not _rest.has(it)
+          and now >= it.expires
+          and must_stay(parts, it, now))
+    }
+
+    prove every received in own { received.header == bulletin and parts.has(received) }
+    prove every received in parts { received.header != bulletin or own.has(received) }
+    proof needed_by_own_parts(parts, bulletin, own, arrivals, openings)
+
+    // The newest complete full bulletin holds back all that those below it would.
+    if not is_expired(bulletin, now) or arrivals.is_superseded(bulletin) { continue }
+
     may_be_needed = pending is some(oldest) and oldest <= bulletin.sequence
-    if may_be_needed or is_needed(bulletin, own, arrivals, openings) { needed.add(bulletin) }
+    stays = may_be_needed or is_needed(bulletin, own, arrivals, openings)
+    prove stays == must_stay(parts, bulletin, now)
+    if stays { needed.add(bulletin) }
   }
 
+  needed
+}
+
+// Returns the parts that stay, in the order given. A bulletin stays with all of its parts, since it
+// only supersedes while it's complete.
+pub fn kept_parts(parts: [Part], now: Moment) -> List<Part> {
+  claim result == parts.filter(it => now < it.header.expires or must_stay(parts, it.header, now))
+
+  needed = needed_bulletins(parts, now)
   parts.filter(received => not is_expired(received.header, now) or needed.has(received.header))
 }

@@ -1,7 +1,7 @@
 // FORMAT.md's rules for reading, in terms of nothing but the parts. None of this runs. The code in
 // assembly.stet and board.stet is proved to match it, so the two mustn't share helpers.
 import ./board { Ending }
-import ./runs { State }
+import ./runs { RunName, State }
 import ./wire { Header, Part, Sequence }
 
 pub spec fn has_part(parts: [Part], bulletin: Header, number: Int) -> Bool {
@@ -194,4 +194,54 @@ pub spec fn is_unlisted(parts: [Part], run: Str, sequence: Int) -> Bool {
     and not any full in parts {
       is_whole_full(parts, full.header, sequence) and names(full, run)
     }
+}
+
+// A bulletin with this number makes the run open.
+pub spec fn is_opened_by(parts: [Part], run: Str, cited: Int, now: Moment) -> Bool {
+  (any opening in parts {
+    opening.header.sequence == cited
+      and says(opening, :open, run)
+      and in_force(parts, opening.header, run, now)
+      and arrived_whole(parts, opening.header)
+  })
+    and every closure in parts {
+      not says(closure, :closed, run) or closure.header.sequence < cited
+    }
+}
+
+// The bulletin closes the run, supersedes its opening under `cited`, or calls for an ending.
+pub spec fn bears_on(parts: [Part], bulletin: Header, run: Str, cited: Int) -> Bool {
+  (bulletin_says(parts, bulletin, :closed, run) and bulletin.sequence >= cited)
+    or (arrived_whole(parts, bulletin)
+      and bulletin.sequence > cited
+      and (bulletin.kind == :full or bulletin_says(parts, bulletin, :open, run)))
+    or has_yet_to_open(parts, bulletin, run, cited)
+    or (bulletin.kind == :update
+      and bulletin.sequence - 1 > cited
+      and is_missing(parts, bulletin.sequence - 1))
+}
+
+// The bulletin is still awaited, and its missing parts would make it complete.
+pub spec fn is_pending(parts: [Part], bulletin: Header) -> Bool {
+  arrived_partly(parts, bulletin)
+    and parts_agree(parts, bulletin)
+    and not newer_full_arrived_whole(parts, bulletin.sequence)
+}
+
+pub spec fn unexpired_at(parts: [Part], now: Moment) -> [Part] {
+  parts.filter(received => now < received.header.expires)
+}
+
+// Pruning keeps this bulletin even if it has expired.
+pub spec fn must_stay(parts: [Part], bulletin: Header, now: Moment) -> Bool {
+  unexpired = unexpired_at(parts, now)
+  not newer_full_arrived_whole(parts, bulletin.sequence)
+    and ((any run: RunName {
+      any cited: Sequence {
+        is_opened_by(unexpired, run, cited, now) and bears_on(parts, bulletin, run, cited)
+      }
+    })
+      or any older: Header {
+        is_pending(unexpired, older) and older.sequence <= bulletin.sequence
+      })
 }
