@@ -74,6 +74,7 @@ pub fn Inbox.add(edit self, line: [u8]) -> Verdict {
 
 pub fn Inbox.into_parts(take self) -> List<Part> {
   claim every received: Part { result.has(received) == (old @parts).has(received) }
+  claim result.all_distinct(received => received)
 
   @parts.into_list()
 }

@@ -181,3 +181,164 @@ pub fn kept_parts(parts: [Part], now: Moment) -> List<Part> {
   needed = needed_bulletins(parts, now)
   parts.filter(received => not is_expired(received.header, now) or needed.has(received.header))
 }
+
+// Whatever the rules say, these must never happen to a reader who prunes.
+
+// No part is lost before it expires, none is made up, and none is repeated.
+pub proof fn only_expired_parts_go(parts: [Part], now: Moment) {
+  claim every received in parts {
+    if now < received.header.expires { kept_parts(parts, now).has(received) }
+  }
+
+  claim every kept in kept_parts(parts, now) { parts.has(kept) }
+  claim if parts.all_distinct(it => it) { kept_parts(parts, now).all_distinct(it => it) }
+}
+
+// From then on, a run is only open if it would have been, under the same number, and no row loses
+// its ending.
+pub proof fn pruning_opens_nothing(parts: [Part], now: Moment, later: Moment) {
+  require now <= later
+
+  spec before = board.rows(parts, later)
+  spec after = board.rows(kept_parts(parts, now), later)
+  claim every a in after {
+    if a.status == :open {
+      any b in before {
+        b.run == a.run
+          and b.status == :open
+          and b.bulletin.sequence == a.bulletin.sequence
+          and (b.ending is none or a.ending is not none)
+      }
+    }
+  } by {
+    kept = kept_parts(parts, now)
+    if a.status == :open {
+      prove is_opened_by(kept, a.run, a.bulletin.sequence, later)
+      opening_survives(parts, kept, a.run, a.bulletin.sequence, now, later)
+      prove any b in before {
+        b.run == a.run and b.status == :open and b.bulletin.sequence == a.bulletin.sequence
+      }
+
+      prove every b in before {
+        if b.run == a.run
+            and b.status == :open
+            and b.bulletin.sequence == a.bulletin.sequence
+            and b.ending is not none {
+          a.ending is not none
+        }
+      }
+    }
+  }
+}
+
+// From then on, a run that would have been closed or open still is.
+pub proof fn pruning_forgets_no_status(parts: [Part], now: Moment, later: Moment) {
+  require now <= later
+  claim every b in board.rows(parts, later) {
+    if b.status is :open | :closed {
+      any a in board.rows(kept_parts(parts, now), later) { a.run == b.run and a.status == b.status }
+    }
+  } by {
+    status_survives(parts, kept_parts(parts, now), b.run, now, later)
+  }
+}
+
+proof fn status_survives(parts: [Part], kept: [Part], run: RunName, now: Moment, later: Moment) {
+  require now <= later, is_pruned(kept, parts, now)
+  claim if rules.must_be_closed(parts, run, later) { rules.must_be_closed(kept, run, later) }
+  claim if rules.may_be_open(parts, run, later) { rules.may_be_open(kept, run, later) }
+
+  whole_among_fewer(kept, parts)
+}
+
+spec fn is_pruned(kept: [Part], parts: [Part], now: Moment) -> Bool {
+  (every it in kept {
+    parts.has(it) and (now < it.header.expires or must_stay(parts, it.header, now))
+  })
+    and every it in parts {
+      if now < it.header.expires or must_stay(parts, it.header, now) { kept.has(it) }
+    }
+}
+
+// A bulletin is judged the same among any parts that have all of its own.
+proof fn whole_among_fewer(fewer: [Part], parts: [Part]) {
+  require every it in fewer { parts.has(it) }
+  require every it in fewer {
+    every other in parts { other.header != it.header or fewer.has(other) }
+  }
+
+  claim every it in fewer {
+    arrived_whole(fewer, it.header) == arrived_whole(parts, it.header)
+  }
+}
+
+// What's open after pruning would be open on the unexpired parts alone, so all that bears on it
+// stays.
+proof fn opening_is_unexpired(
+  parts: [Part],
+  kept: [Part],
+  run: RunName,
+  cited: Sequence,
+  now: Moment,
+  later: Moment,
+) {
+  require now <= later, is_pruned(kept, parts, now), is_opened_by(kept, run, cited, later)
+  claim is_opened_by(unexpired_at(parts, now), run, cited, now)
+
+  unexpired = unexpired_at(parts, now)
+  prove every it in unexpired { kept.has(it) and now < it.header.expires }
+  prove every it in kept { now >= it.header.expires or unexpired.has(it) }
+  whole_among_fewer(unexpired, kept)
+}
+
+proof fn one_full_is_newest(parts: [Part], floor: Sequence) {
+  decreases Int.max_value() - floor
+  claim if rules.newer_full_arrived_whole(parts, floor) {
+    any newest in parts {
+      newest.header.kind == :full
+        and newest.header.sequence > floor
+        and arrived_whole(parts, newest.header)
+        and not rules.newer_full_arrived_whole(parts, newest.header.sequence)
+    }
+  }
+
+  if floor < Int.max_value() { one_full_is_newest(parts, floor + 1) }
+}
+
+proof fn opening_survives(
+  parts: [Part],
+  kept: [Part],
+  run: RunName,
+  cited: Sequence,
+  now: Moment,
+  later: Moment,
+) {
+  require now <= later, is_pruned(kept, parts, now), is_opened_by(kept, run, cited, later)
+  claim is_opened_by(parts, run, cited, later)
+  claim every it in parts {
+    if rules.has_yet_to_open(parts, it.header, run, cited) {
+      kept.has(it) and rules.has_yet_to_open(kept, it.header, run, cited)
+    }
+  }
+
+  claim every sequence: Sequence {
+    if sequence > cited and is_missing(parts, sequence) { is_missing(kept, sequence) }
+  }
+
+  opening_is_unexpired(parts, kept, run, cited, now, later)
+  whole_among_fewer(kept, parts)
+  prove every it in parts {
+    if not rules.newer_full_arrived_whole(parts, it.header.sequence)
+        and bears_on(parts, it.header, run, cited) {
+      kept.has(it)
+    }
+  }
+
+  // The newest complete full bulletin would have stayed, had it been above the opening.
+  one_full_is_newest(parts, cited)
+  prove not rules.newer_full_arrived_whole(parts, cited)
+
+  prove every it in parts {
+    if bears_on(parts, it.header, run, cited) { kept.has(it) }
+  }
+}

@@ -229,6 +229,18 @@ pub proof fn line_reads_back(sent: Part) {
   claim if sent.line().size <= 160 { Part.parse(sent.line()) == sent }
 }
 
+// A part that was received is still valid when it's written out again, and reads as no other.
+pub proof fn respelled_line_is_valid(line: [u8], meant: Part) {
+  require is_valid_line_for(line, meant)
+  claim is_valid_line_for(meant.line(), meant)
+  claim every other: Part { other == meant or not is_valid_line_for(meant.line(), other) } by {
+    no_line_is_shorter(line, meant)
+    if is_valid_line_for(meant.line(), other) { line_has_one_reading(meant.line(), meant, other) }
+  }
+
+  no_line_is_shorter(line, meant)
+}
+
 // Changing any one byte of a valid line gets it rejected.
 pub proof fn changed_byte_is_caught(line: [u8], damaged: [u8], at: Size, byte: u8) {
   require at < line.size, byte != line[at], damaged == line.with_item_at(at, byte)

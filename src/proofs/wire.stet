@@ -64,6 +64,47 @@ proof fn body_spells_part(sent: Part) {
   each_entry_is_a_field(head, sent.entries)
 }
 
+// The writer spells a part as briefly as any sender can.
+
+proof fn no_digits_are_shorter(digits: [u8], number: Int) {
+  require digits.parse_digits(10) == some(number)
+  decreases digits.size
+  claim decimal(number).size <= digits.size
+
+  if digits.size > 1 {
+    no_digits_are_shorter(digits[..digits.size - 1], number / 10)
+  }
+}
+
+proof fn size_by_entries(fields: [[u8]], entries: [Entry]) {
+  require fields.size == 5 + entries.size
+  require every at, entry in entries { fields[5 + at] == entry_field(entry) }
+  decreases entries.size
+  claim fields.join([' ']).size == fields[..5].join([' ']).size + total_size(entries)
+
+  if entries.size > 0 {
+    size_by_entries(fields[..fields.size - 1], entries[..entries.size - 1])
+  }
+}
+
+proof fn no_line_is_shorter(line: [u8], meant: Part) {
+  require layout.spells(line, meant)
+  claim frame_size(meant.header.sequence, meant.number, meant.header.part_count)
+      + total_size(meant.entries)
+    <= line.size
+
+  body = line[..line.size - 9]
+  fields = body.parts(' ')
+  parts_rejoin(body, fields, [' '])
+  size_by_entries(fields, meant.entries)
+  prove fields[..5] == [fields[0], fields[1], fields[2], fields[3], fields[4]]
+  prove fields[..5].join([' ']).size
+    == fields[0].size + fields[1].size + fields[2].size + fields[3].size + fields[4].size + 4
+  no_digits_are_shorter(fields[1], meant.header.sequence)
+  no_digits_are_shorter(fields[2].cut('/').0, meant.number)
+  if fields[2].cut('/').1 is some(count) { no_digits_are_shorter(count, meant.header.part_count) }
+}
+
 // The reader's tests of the time and of UTF-8 turn away no valid line.
 
 proof fn expiry_reads_back(expires: Expiry) {
