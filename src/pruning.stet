@@ -213,7 +213,6 @@ pub proof fn pruning_opens_nothing(parts: [Part], now: Moment, later: Moment) {
   } by {
     kept = kept_parts(parts, now)
     if a.status == :open {
-      prove is_opened_by(kept, a.run, a.bulletin.sequence, later)
       opening_survives(parts, kept, a.run, a.bulletin.sequence, now, later)
       prove any b in before {
         b.run == a.run and b.status == :open and b.bulletin.sequence == a.bulletin.sequence
@@ -286,7 +285,6 @@ proof fn opening_is_unexpired(
   claim is_opened_by(unexpired_at(parts, now), run, cited, now)
 
   unexpired = unexpired_at(parts, now)
-  prove every it in unexpired { kept.has(it) and now < it.header.expires }
   prove every it in kept { now >= it.header.expires or unexpired.has(it) }
   whole_among_fewer(unexpired, kept)
 }

@@ -234,7 +234,6 @@ pub proof fn respelled_line_is_valid(line: [u8], meant: Part) {
   require is_valid_line_for(line, meant)
   claim is_valid_line_for(meant.line(), meant)
   claim every other: Part { other == meant or not is_valid_line_for(meant.line(), other) } by {
-    no_line_is_shorter(line, meant)
     if is_valid_line_for(meant.line(), other) { line_has_one_reading(meant.line(), meant, other) }
   }
 

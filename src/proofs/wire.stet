@@ -219,6 +219,8 @@ proof fn line_has_one_p(line: [u8], meant: Part) {
   body = line[..line.size - 9]
   fields = body.parts(' ')
   prove every entry in meant.entries { not entry_field(entry).has('P') }
+
+  // Only the first field, which is the kind, has a P.
   prove every at in 1..fields.size { not fields[at].has('P') } by {
     if at >= 5 {
       prove fields[at] == entry_field(meant.entries[at - 5])
