@@ -173,7 +173,13 @@ part's line) and src/rules.stet (reading parts). A bulletin here is of either ki
   updates have, at least one, then every plainly open row cites a higher number.
 - **Warnings.** The bulletins to warn of are just those that have partly arrived, and the numbers
   just those that are missing, each once, unless a higher full bulletin is complete. The parts found
-  missing are just those that haven't arrived.
+  missing are just those that haven't arrived. The names to warn of are just those that FORMAT.md
+  describes, each once and in order.
+- **Pruning.** Given the valid parts, every one that hasn't expired is kept, and none is added or
+  repeated. An expired one is kept only in the cases that NOTES.md lists. Written out again, a
+  received part is still valid, and reads as no other. At that time or later, until more parts
+  arrive, the same runs are open, citing the same numbers, no open row loses its ending, and a run
+  that would be closed still is.
 
 The proofs stop at those steps. None covers src/main.stet, which joins them, or src/report.stet,
 which puts their answers into words.
@@ -191,6 +197,9 @@ misspelled closure closes another run.
   `encode`, a link that loses, repeats, shuffles, damages and joins lines, and `status`, whose output
   is compared with a plain model's, on days with updates and on days without. A script sends a
   bulletin of 200,000 runs, also as one line, and an update of 100,000.
+- Drawn days go through `prune` too, and the model judges the new inbox. That parts are printed in
+  the order in which they first arrived is only tested. So is that no run opens or loses its ending
+  when the rest of an unexpired bulletin, or a newer one, arrives after pruning.
 - That an update is packed just as a full bulletin is, and that without updates every answer is as
   it was before they were added.
 - That nothing is received from a part with other damage: bytes changed, added or lost inside it,
