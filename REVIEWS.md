@@ -38,3 +38,35 @@ has today's rules.
 
 Also tried, and harmless: an expired closure holds back an older opening (3), and leading zeros
 don't change a number.
+
+## Second review, after updates and `prune`, 2027-01-06
+
+**No bug found.** Tried through the built command:
+
+- 60,000 drawn inboxes of both kinds, with lost, repeated, joined and padded parts, and in half of
+  them conflicting ones, against a model written from FORMAT.md. Rows, endings, the warnings of holes
+  and names, and exit codes all agreed. `prune` lost no unexpired part, kept the order, and changed
+  nothing when run twice. The model then judged each pruned inbox with the lost parts arriving late,
+  which gave the first and fourth cases below.
+- Every Unicode character around a part, odd times, zones and numbers, and the instant of expiry.
+- Nine floods of 400,000 parts, made to strain `prune` and the warnings. Each took under 2 s, and time
+  grew in step.
+- Links, folders, UTF-16, files cut short or replaced, the command's own output as its input, and
+  full or closed streams.
+- Each thing that README.md calls proved, against its claims.
+
+### For the owner to decide
+
+Each was seen, and the worst is first. All but the last follow from doing what the ticket asks.
+Bulletins expire at 16:00 unless it says noon, and `prune` and `status` are run at 13:00.
+
+| Case | What happens | The alternative |
+|-|-|-|
+| 42 closes `ridge`, update 43 opens it but is lost, and update 44 closes it until noon. `status` says that 43 is missing. The reader prunes, and 43 is sent again | **Open, with no ending or warning**, though the patrol's last word closed it. Unpruned, it's unknown. This is NOTES.md's third question, but here the hole foretold 43 | Keep expired bulletins above a missing number, as above one that's still arriving |
+| 42 opens `ridge`. A receiver holds inbox.txt open, or writes to the file that it links to. After `prune … > new.txt && mv new.txt inbox.txt`, update 43 closes `ridge` | **Open, with no warning.** `mv` replaced the file, so 43 and all after it go to the old one. A part that's half written at the time is lost too, but its line is reported | Say that the receiver has to be stopped, or keep arrivals in a file of their own |
+| The inbox was saved as UTF-16, or `--at` has next year by mistake | `prune` prints nothing and exits 0, so `mv` **empties the inbox**, unexpired closures too. The wrong year gets no message | Exit 1 if no line has a valid part, and say how many parts went |
+| 42 opens only `ridge`. 43 expires at noon, and just its part 2 of 2, which opens `ridge`, has come. The reader prunes, and part 1 arrives | **Open**, `but bulletin 43 is incomplete`. Unpruned, it's unknown. Rule 15 in NOTES.md reads as if it forbade this, and no open question names it | Keep an expired bulletin that could yet be completed, or say in rule 15 that it holds until more parts arrive |
+| 42 expires at noon, update 43 opens `north-face`, and after pruning, update 44 closes `Northface` | `north-face` is open, and the warning about the name is gone | Always keep the last complete full bulletin |
+| 42 opens `bowl`, update 43 closes another run until noon, and update 44 follows. The reader prunes | `bowl` gets `but bulletin 43 is missing`, though nothing was lost, so readers may learn to ignore endings | Keep an expired bulletin that's just below an update which stays |
+| 42 closes `ridge`, and update 43 opens it until noon. The reader prunes | It goes from unknown to closed | Keep what supersedes an unexpired closure |
+| 42 opens `ridge`, and update 43 closes it until noon. The reader prunes | 43 stays, though the ticket and `--help` say that expired parts go | Follow the ticket, which would show `ridge` open against SPEC.md. Keeping it seems right |
