@@ -123,6 +123,9 @@ which they first arrived, even if they're superseded or incomplete. It reports r
     PU1 45 1/1 2027-01-06T16:00:00Z
     PU1 46 1/1 2027-01-06T16:00:00Z
 
+Stop whatever writes to the inbox first. `mv` replaces the file, so parts that go to the old one are
+lost with no warning.
+
 **An expired bulletin stays while it keeps an older one from showing a run open,** or gives an open
 row its ending. Had 47 closed Bunny Hill until 15:00, dropping it then would open the run again on
 the word of 44. So it would stay until 44 had expired or been replaced. For the same reason, one
@@ -131,6 +134,8 @@ stays while an unexpired bulletin, numbered no higher, is still arriving.
 What has gone is forgotten:
 
 - An older bulletin that only begins to arrive afterward can open a run that a pruned one had closed.
+  That includes one that was reported as missing, and is sent again.
+- The rest of a pruned bulletin no longer completes it, so an older opening stands, with an ending.
 - An unexpired closure counts again if what superseded it has gone.
 - A pruned number is reported as missing if the update above it stays.
 - Names in updates aren't checked once the last full bulletin has gone.
@@ -138,7 +143,8 @@ What has gone is forgotten:
 ## What's proved
 
 The rules are stated apart from the code, in src/wording.stet (the list of runs), src/layout.stet (a
-part's line) and src/rules.stet (reading parts). A bulletin here is of either kind.
+part's line) and src/rules.stet (reading parts). A bulletin here is of either kind. It's *current*
+for a run if it hasn't expired, and no newer, complete bulletin has replaced its word on that run.
 
 - **The list.** Each line that isn't blank becomes one entry, with its own state and the one spelling
   of its name, and no run gets two. A line is blamed only for a mistake that it has.
@@ -163,31 +169,38 @@ part's line) and src/rules.stet (reading parts). A bulletin here is of either ki
   cites. Once an update is complete, no row of a run that it names cites a lower number, at any time.
 - **Rows.** Each run that a part names gets one row, in order of name, and there are no others. An
   open or closed row cites the latest bulletin that makes it so. An unknown row cites the last one to
-  name the run, with a reason that's true of it. A tie goes to a full bulletin. The order and the
-  repeats of parts change no row's status, kind, sequence number, expiry, reason or ending.
+  name the run, with a reason that's true of it. If all else is equal, it cites a full bulletin
+  before an update. The order and the repeats of parts change nothing that a row shows.
 - **Endings.** An open row gets an ending exactly when a higher number is missing, or an incomplete
   bulletin, numbered as high or higher, has yet to open the run. It names the highest, and a full
-  bulletin before an update. No other row gets one. So once any part arrives of a bulletin that
-  closes a run, it takes a newer one to show the run plainly open, so long as no part with the same
-  header contradicts the closure. And if nothing has arrived under some number, and above it only
-  updates have, at least one, then every plainly open row cites a higher number.
-- **Warnings.** The bulletins to warn of are just those that have partly arrived, and the numbers
-  just those that are missing, each once, unless a higher full bulletin is complete. The parts found
-  missing are just those that haven't arrived. The names to warn of are just those that FORMAT.md
-  describes, each once and in order.
+  bulletin before an update. No other row gets one.
+- **Lost closures.** If any part arrives of a bulletin that closes a run, only a newer bulletin can
+  show the run open with no ending. This assumes that the bulletin's parts don't contradict that
+  closure. If a whole bulletin is lost, and one or more updates arrive above it but no full bulletin,
+  only a newer one can show any run open with no ending.
+- **Warnings.** Each incomplete bulletin and each missing number is picked for one warning, unless a
+  higher full bulletin is complete. No others are. The parts found missing are just those that
+  haven't arrived. The names picked are just those that a later update has and the last complete full
+  bulletin lacks, each once and in order.
 - **Pruning.** Given the valid parts, every one that hasn't expired is kept, and none is added or
-  repeated. An expired one is kept only in the cases that NOTES.md lists. Written out again, a
-  received part is still valid, and reads as no other. At that time or later, until more parts
-  arrive, the same runs are open, citing the same numbers, no open row loses its ending, and a run
-  that would be closed still is.
+  repeated. An expired one is kept only in the cases that NOTES.md lists. Each is written out as a
+  valid part that reads back the same.
+- **The board after pruning.** From that time on, and **only until more parts arrive**, the same runs
+  are open as without pruning, and cite the same numbers. A run that would be closed still is. An
+  open row that would have an ending still has one, though it may name another number.
 
 The proofs stop at those steps. None covers src/main.stet, which joins them, or src/report.stet,
 which puts their answers into words.
 
-They also speak only of the parts that arrived, and take the patrol's names and numbers as typed. A
-run can still be shown open with no ending if all of the bulletin that closes it was lost, and no
-update shows the hole, or if its closure is numbered below a complete bulletin that opens it. A
-misspelled closure closes another run.
+They also speak only of the parts in the inbox, so **a pruned part counts as one that never
+arrived**. And they take the patrol's names and numbers as typed. So a run that the patrol closed can
+still be shown open with no ending if:
+
+- all of the bulletin that closes it was lost, and no update shows the hole
+- its closure expired and was pruned, and an older opening arrived afterward
+- its closure is numbered below a complete bulletin that opens it
+- its closure is misspelled, and so closes another run
+
 [NOTES.md](NOTES.md) has the rules for those cases.
 
 ## What's only tested
@@ -198,8 +211,10 @@ misspelled closure closes another run.
   is compared with a plain model's, on days with updates and on days without. A script sends a
   bulletin of 200,000 runs, also as one line, and an update of 100,000.
 - Drawn days go through `prune` too, and the model judges the new inbox. That parts are printed in
-  the order in which they first arrived is only tested. So is that no run opens or loses its ending
-  when the rest of an unexpired bulletin, or a newer one, arrives after pruning.
+  the order in which they first arrived is only tested.
+- That pruning opens no run and removes no ending when more parts arrive, if they're the missing
+  parts of an unexpired bulletin, or are numbered above all that the old inbox had. For other late
+  parts it isn't always true, as "Pruning" above says.
 - That an update is packed just as a full bulletin is, and that without updates every answer is as
   it was before they were added.
 - That nothing is received from a part with other damage: bytes changed, added or lost inside it,
