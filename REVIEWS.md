@@ -70,3 +70,38 @@ Bulletins expire at 16:00 unless it says noon, and `prune` and `status` are run 
 | 42 opens `bowl`, update 43 closes another run until noon, and update 44 follows. The reader prunes | `bowl` gets `but bulletin 43 is missing`, though nothing was lost, so readers may learn to ignore endings | Keep an expired bulletin that's just below an update which stays |
 | 42 closes `ridge`, and update 43 opens it until noon. The reader prunes | It goes from unknown to closed | Keep what supersedes an unexpired closure |
 | 42 opens `ridge`, and update 43 closes it until noon. The reader prunes | 43 stays, though the ticket and `--help` say that expired parts go | Follow the ticket, which would show `ridge` open against SPEC.md. Keeping it seems right |
+
+## Third review, of sending, streams and repeated pruning, 2027-01-06
+
+**No bug found.** This one looked where the second didn't. Tried through the release build:
+
+- 1,000 drawn series of 30 bulletins from `encode`, pruned after each one, beside an inbox that was
+  never pruned. Parts were lost, and the rest of unexpired bulletins came late. Pruning lost no
+  unexpired part, opened no run, and removed no closure or ending.
+- 5,000 drawn lists, with mixed case, padding, CRLF, repeated runs and names such as `closed 3`,
+  against the entries, tags and checksums that they should give. `stet build` and `stet release`
+  agreed. Lists with other line breaks, control bytes or accents were refused.
+- Options that were repeated, shortened or misplaced, two files at once, and README.md's examples. A
+  repeated option takes its last value.
+- Signals while reading and writing, a read error or a file size limit partway, and a terminal that
+  hangs up. None gave exit 0, so `&& mv` wouldn't replace an inbox with half of one. Slow,
+  non-blocking pipes lost nothing, nor did a part across each power of two from 4 KB to 1 MB.
+- Lines of 40 MB that resemble parts, and a list of a million runs. Each took a second at most.
+
+### For the owner to decide
+
+Each was seen, and the worst is first. Each begins with a user's slip, and exits 0. Unless it says
+otherwise, 42 opens `bowl` and `ridge` and closes `chute`, bulletins expire at 16:00, and it's 13:00.
+
+| Case | What happens | The alternative |
+|-|-|-|
+| Two patrollers each send an update 43. The one that closes `ridge` is lost, and the other arrives, as does update 44 | **Open, with no ending or warning.** README.md's "Lost closures" reads as if it forbade this, but its claim assumes that nothing arrived under the lost number | Say so there, and that only one sender may give out numbers |
+| Until noon, update 43 closes `bowl` and opens `chute`, and update 44 closes `chute`. At 11:00 UTC the reader prunes with `12:00:00Z`, the local time, and then asks for the status at 11:00 UTC | `chute` is **open, with no warning**, since 43 stays and 44 goes. Unpruned, it's closed. The proof starts at the time given to `prune` | Have `prune` refuse a time that's ahead of the clock |
+| Lists `closed Bowl` and `closed Ridge` are joined by `cat` for an update, and the first has no last line break | It closes `bowlclosed-ridge`, and **both runs stay open** with no ending. The reader is warned of the name, but the sender isn't | Have `encode` warn of a name with `open` or `closed` inside it, or take several files |
+| The patrol starts a new season at 1, which opens `bowl` and closes `ridge`. The inbox still has last April's 300 | **The closure is hidden**: both are unknown, citing 300. `prune` keeps 300, though it clears it if run before 1 arrives | Say that numbers carry on between seasons, or warn when an expired bulletin hides one that expires much later |
+| `--update` is forgotten on 43, which lists only `closed Ridge` | It's a full bulletin, so `chute` goes from closed to unknown, and `bowl` from open, with no warning | Warn when a full bulletin leaves out runs that the one before it lists |
+| 42 is sent again, to shorten its expiry to noon | Its runs stay open until 16:00, with no warning | Warn when two complete bulletins share a number |
+
+Also seen, and harmless: README.md says that names aren't checked once the last full bulletin has
+been pruned. If an older, unexpired one stays, they're checked against that, so a run that was new in
+42 gets `meadow isn't in bulletin 41`.
