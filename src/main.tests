@@ -735,6 +735,98 @@ test "prune keeps an expired closure for an older bulletin that's still arriving
   })
 }
 
+const bowl_open_42 = "PS1 42 1/1 2027-01-06T16:00:00Z 63008360 -chute +bowl +ridge 32441d05"
+
+test "an opening that's sent again after pruning doesn't undo a newer closure" with scenarios {
+  with_tool(() => {
+    stale = "PS1 41 1/1 2027-01-05T16:00:00Z a23c137a +ridge d9c36652"
+    rest = """
+      PS1 42 1/1 2027-01-06T16:00:00Z 7465f067 -ridge 207d89d0
+      PU1 44 1/1 2027-01-06T12:00:00Z 7465f067 -ridge e2c85e42
+      """
+    pruned = prune_at("13:00", "{stale}\n{rest}\n")
+    expect status_at("13:00", pruned.stdout + line_of("PU1 43 1/1", "16:00", "+ridge"))
+      == printed("ridge  unknown  update 44 expired 2027-01-06T12:00:00Z")
+    expect pruned == printed(rest)
+  })
+}
+
+test "pruning an hour ahead loses no live closure" with scenarios {
+  with_tool(() => {
+    input = """
+      {bowl_open_42}
+      PU1 43 1/1 2027-01-06T12:00:00Z a721210b -bowl +chute dba9e1d7
+      PU1 44 1/1 2027-01-06T12:00:00Z ed52a1e5 -chute 7cba10cc
+      """
+    pruned = prune_at("12:00", input)
+    expect status_at("11:00", pruned.stdout) == printed("""
+      bowl   closed  update 43 expires 2027-01-06T12:00:00Z
+      chute  closed  update 44 expires 2027-01-06T12:00:00Z
+      ridge  open    bulletin 42 expires 2027-01-06T16:00:00Z
+      """)
+    expect pruned == printed(input)
+  })
+}
+
+test "pruning a year ahead keeps the last full bulletin, and all that's as high" with scenarios {
+  with_tool(() => {
+    above = "PU1 43 1/1 2027-01-06T16:00:00Z 7465f067 -ridge 5a805215"
+    level = "PU1 42 1/1 2027-01-06T12:00:00Z 79e13ef7 -bowl 4ecbdd4b"
+    input = """
+      {above}
+      PS1 40 1/1 2027-01-06T16:00:00Z 481c84eb +bowl +chute a560c2a1
+      PU1 41 1/1 2027-01-06T16:00:00Z ed52a1e5 -chute 5df01306
+      {bowl_open_42}
+      {bowl_open_42}
+      {level}
+      """
+    expect run_command("prune --at 2028-01-06T13:00:00Z", input)
+      == printed("{above}\n{bowl_open_42}\n{level}")
+  })
+}
+
+test "pruning makes no number missing, and brings back no closure" with scenarios {
+  with_tool(() => {
+    input = """
+      PS1 42 1/1 2027-01-06T16:00:00Z 732edc0a -ridge +bowl +gully 3fb3ac69
+      PU1 43 1/1 2027-01-06T12:00:00Z a23c137a +ridge 41978578
+      PU1 44 1/1 2027-01-06T16:00:00Z 3f4cd48e -gully b1a2f292
+      """
+    pruned = prune_at("13:00", input)
+    expect status_at("13:00", pruned.stdout) == printed("""
+      bowl   open     bulletin 42 expires 2027-01-06T16:00:00Z
+      gully  closed   update 44 expires 2027-01-06T16:00:00Z
+      ridge  unknown  update 43 expired 2027-01-06T12:00:00Z
+      """)
+    expect pruned == printed(input)
+  })
+}
+
+test "pruning neither invents a warning about a name nor loses one" with scenarios {
+  with_tool(() => {
+    stale = "PS1 40 1/1 2027-01-05T16:00:00Z f6a1cb57 +bowl dfe665ac"
+    rest = """
+      PS1 41 1/1 2027-01-06T16:00:00Z 79e13ef7 -bowl d2483650
+      PS1 42 1/1 2027-01-06T12:00:00Z 703edd48 -bowl +meadow 1e7b4220
+      PU1 43 1/1 2027-01-06T16:00:00Z 37c661b7 -meadow 1fc7d83b
+      """
+    pruned = prune_at("13:00", "{stale}\n{rest}\n")
+    expect status_at("13:00", pruned.stdout + line_of("PU1 44 1/1", "16:00", "-bowel")).stderr
+      == "piste: bowel isn't in bulletin 42\n"
+    expect pruned == printed(rest)
+  })
+}
+
+test "prune keeps every part if no full bulletin is complete" with scenarios {
+  with_tool(() => {
+    input = """
+      PS1 44 2/2 2027-01-06T12:00:00Z 3e167089 +ridge d6ec02ff
+      PU1 43 1/1 2027-01-06T12:00:00Z 6dec05dd -north-face 88100331
+      """
+    expect prune_at("13:00", input) == printed(input)
+  })
+}
+
 test "a reader that goes away ends the tool with 141" with scenarios {
   with_tool(() => {
     process = start_command("{encode_morning} runs.txt")
