@@ -30,7 +30,7 @@ pub type Assembly {
 // Part numbers that haven't arrived, including both ends.
 pub data Gap { first: Int, last: Int }
 
-spec fn covers(gaps: [Gap], number: Int) -> Bool {
+pub spec fn covers(gaps: [Gap], number: Int) -> Bool {
   any gap in gaps { gap.first <= number <= gap.last }
 }
 

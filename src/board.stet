@@ -519,7 +519,7 @@ spec fn have_one_status(a: Row, b: Row) -> Bool {
     and a.bulletin.expires == b.bulletin.expires
 }
 
-spec fn look_alike(a: Row, b: Row) -> Bool { have_one_status(a, b) and a.ending == b.ending }
+pub spec fn look_alike(a: Row, b: Row) -> Bool { have_one_status(a, b) and a.ending == b.ending }
 
 // Nothing that a row shows depends on the order of the parts, or on how often each arrived.
 pub proof fn order_is_ignored(parts: [Part], jumbled: [Part], now: Moment) {

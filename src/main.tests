@@ -1015,3 +1015,23 @@ test "the drawn days reach inboxes in which an expired part has to stay" with sc
     expect days >= 10
   })
 }
+
+// What `status` says of runs and bulletins, but for superseded rows, which may widen the columns.
+fn news(input: [u8], hour: Int) -> List<Text> {
+  outcome = run_command("status --at {time_at(hour)}", input)
+  (outcome.stdout + outcome.stderr).lines()
+    .filter(line => not line.ends_with(" is superseded") and not line.starts_with("piste: line "))
+    .map(line => line.words().list().join(" "))
+}
+
+test "status gives the same news if the inbox is pruned partway through the day" (seed: u64)
+    with scenarios {
+  with_tool(() => {
+    Day { input, hour, .. } = draw_day(seed, has_updates: true)
+    var rng = random.new(~seed)
+    lines = input.split('\n').list()
+    cut = rng.between(0, lines.size)
+    pruned = run_command("prune --at {time_at(rng.between(9, 14))}", lines[..cut].join("\n"))
+    expect news(concat([pruned.stdout, lines[cut..].join("\n")]), hour) == news(input, hour)
+  })
+}

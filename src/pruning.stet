@@ -2,13 +2,14 @@
 // a run open that it mustn't, or take the ending off an open row.
 part proofs/pruning
 
-import ./assembly { Arrivals }
+import ./assembly { Arrivals, covers }
 import ./board { Row, is_expired }
+import ./misspelling { Unlisted, unlisted_runs }
 import ./rules {
   arrived_whole, bears_on, is_missing, is_opened_by, is_pending, must_stay, says, unexpired_at,
 }
 import ./runs { RunName }
-import ./wire { Header, Part, Sequence }
+import ./wire { Header, Part, Positive, Sequence }
 
 // The rows that would be open if every expired part went.
 type Openings { oldest_first: List<Row>, cited: Map<RunName, Sequence> }
@@ -224,4 +225,77 @@ pub proof fn pruning_forgets_no_status(parts: [Part], now: Moment, later: Moment
   } by {
     status_survives(parts, kept_parts(parts, now), b.run, now, later)
   }
+}
+
+// The inbox has just these parts and the late ones, in any order.
+spec fn is_joined(inbox: [Part], early: [Part], late: [Part]) -> Bool {
+  every it: Part { inbox.has(it) == (early.has(it) or late.has(it)) }
+}
+
+// No full bulletin that was complete has since been contradicted.
+spec fn full_ones_stay_whole(early: [Part], inbox: [Part]) -> Bool {
+  every it in early {
+    if it.header.kind == :full and arrived_whole(early, it.header) {
+      arrived_whole(inbox, it.header)
+    }
+  }
+}
+
+// Each row of `shown` is among the others too, unless it says that it's superseded.
+spec fn are_among(shown: [Row], others: [Row]) -> Bool {
+  every a in shown {
+    a.status == :unknown(:superseded) or any b in others { board.look_alike(a, b) }
+  }
+}
+
+// Whatever time is typed and whatever arrives later, the board is the same at any time.
+pub proof fn pruning_changes_no_row(
+  early: [Part],
+  typed: Moment,
+  late: [Part],
+  unpruned: [Part],
+  pruned: [Part],
+  now: Moment,
+) {
+  require is_joined(unpruned, early, late), is_joined(pruned, kept_parts(early, typed), late)
+  require full_ones_stay_whole(early, unpruned)
+  claim are_among(board.rows(unpruned, now), board.rows(pruned, now))
+  claim are_among(board.rows(pruned, now), board.rows(unpruned, now))
+}
+
+// Nor is any warning lost or made up.
+pub proof fn pruning_changes_no_warning(
+  early: [Part],
+  typed: Moment,
+  late: [Part],
+  unpruned: [Part],
+  pruned: [Part],
+) {
+  require is_joined(unpruned, early, late), is_joined(pruned, kept_parts(early, typed), late)
+  require full_ones_stay_whole(early, unpruned)
+
+  spec before = Arrivals.of(unpruned)
+  spec after = Arrivals.of(pruned)
+  claim every bulletin: Header {
+    (any a in after.awaited() { a.0 == bulletin }) == any b in before.awaited() { b.0 == bulletin }
+  }
+
+  claim every a in after.awaited() {
+    every b in before.awaited() {
+      if a.0 == b.0 {
+        a.1.has_conflict == b.1.has_conflict
+          and every number: Positive { covers(a.1.gaps(), number) == covers(b.1.gaps(), number) }
+      }
+    }
+  }
+
+  claim every it: Sequence { after.holes().has(it) == before.holes().has(it) }
+  claim every it: Unlisted {
+    unlisted_runs(pruned, after).has(it) == unlisted_runs(unpruned, before).has(it)
+  }
+}
+
+// No time empties an inbox.
+pub proof fn some_part_stays(parts: [Part], typed: Moment) {
+  claim kept_parts(parts, typed).is_empty() == parts.is_empty()
 }

@@ -1,6 +1,6 @@
 import random { Rng }
+import ./report
 import ./runs { Entry }
-import ./wire { Positive }
 
 fn hour(n: Int) -> Moment { Moment.from_seconds(n * 3600) }
 
@@ -25,30 +25,38 @@ fn draw_bulletin(edit rng: Rng, tag: u32) -> List<Part> {
   parts
 }
 
-test "no run opens or loses its ending when parts arrive after pruning" (seed: u64) {
+fn rows_that_count(parts: [Part], now: Moment) -> List<Row> {
+  board.rows(parts, now).filter(row => row.status != :unknown(:superseded))
+}
+
+fn warnings(parts: [Part]) -> List<Text> {
+  arrivals = Arrivals.of(parts)
+  arrivals.awaited().map(((bulletin, arrived)) => report.incomplete_warning(bulletin, arrived))
+    + arrivals.holes().map(report.missing_warning)
+    + unlisted_runs(parts, arrivals).map(report.unlisted_warning)
+}
+
+test "pruning at any time changes no row or warning, whatever arrives later" (seed: u64) {
   var rng = random.new(seed)
   for _ in 0..50 {
-    var inbox = List<Part>(), delayed = List<Part>()
+    var inbox = List<Part>(), late = List<Part>()
     for tag in 0..rng.between(1, 6) {
       for sent in draw_bulletin(edit rng, u32(tag)) {
-        if rng.chance(0.75) { inbox.push(sent) } else if rng.chance(0.7) { delayed.push(sent) }
+        if rng.chance(0.75) { inbox.push(sent) }
+        if rng.chance(0.5) { late.push(sent) }
+
+        // Any part may have a second version, but a late one of a full bulletin is exempt.
+        rival = Part { ..sent, entries: [Entry { state: :closed, run: "d" }] }
+        if rng.chance(0.05) { inbox.push(rival) }
+        if rng.chance(0.05) and sent.header.kind == :update { late.push(rival) }
       }
     }
 
-    now = hour(rng.between(1, 2))
-    kept = kept_parts(inbox, now)
-
-    // Nothing in the inbox tells of an older bulletin that's wholly late, so none is kept for it.
-    late = delayed.filter(sent => {
-      inbox.all(it => it.header.sequence < sent.header.sequence)
-        or inbox.any(it => it.header == sent.header and now < it.header.expires)
-    })
-
-    before = board.rows(inbox + late, now).filter(row => row.status == :open)
-    after = board.rows(kept + late, now).filter(row => row.status == :open)
-    expect after.map(row => (row.run, row.bulletin)) == before.map(row => (row.run, row.bulletin))
-    for index, row in after {
-      expect row.ending is not none or before[index].ending is none
+    kept = kept_parts(inbox, hour(rng.between(0, 3)))
+    expect kept.is_empty() == inbox.is_empty()
+    expect warnings(kept + late) == warnings(inbox + late)
+    for n in 0..=3 {
+      expect rows_that_count(kept + late, hour(n)) == rows_that_count(inbox + late, hour(n))
     }
   }
 }
