@@ -17,6 +17,26 @@ proof fn judged_by_own_parts(parts: [Part], bulletin: Header, own: [Part]) {
   }
 }
 
+pub proof fn judged_alike_from_last_full(parts: [Part], others: [Part]) {
+  require rules.agree_from_last_full(parts, others)
+  claim every bulletin: Header {
+    if not newer_full_arrived_whole(parts, bulletin.sequence) {
+      (every number: Positive {
+        has_part(parts, bulletin, number) == has_part(others, bulletin, number)
+      })
+        and parts_agree(parts, bulletin) == parts_agree(others, bulletin)
+        and arrived_whole(parts, bulletin) == arrived_whole(others, bulletin)
+        and arrived_partly(parts, bulletin) == arrived_partly(others, bulletin)
+    }
+  }
+
+  claim every sequence: Sequence {
+    if not newer_full_arrived_whole(parts, sequence) {
+      is_missing(parts, sequence) == is_missing(others, sequence)
+    }
+  }
+}
+
 // What has arrived of one bulletin.
 pub type Assembly {
   part_count: Positive,
@@ -206,11 +226,6 @@ pub fn Arrivals.of(parts: [Part]) -> Arrivals {
 pub fn Arrivals.is_complete(self, bulletin: Header) -> Bool { @complete.has(bulletin) }
 
 pub fn Arrivals.is_superseded(self, bulletin: Header) -> Bool { bulletin.sequence < @cutoff }
-
-// Whether this is an update, and the number below it is missing.
-pub fn Arrivals.shows_hole(self, bulletin: Header) -> Bool {
-  bulletin.kind == :update and bulletin.sequence > 0 and @missing.has(bulletin.sequence - 1)
-}
 
 // Under one number, the updates come before the full bulletins.
 pub spec fn is_in_order(a: Header, b: Header) -> Bool {

@@ -519,7 +519,7 @@ spec fn have_one_status(a: Row, b: Row) -> Bool {
     and a.bulletin.expires == b.bulletin.expires
 }
 
-pub spec fn look_alike(a: Row, b: Row) -> Bool { have_one_status(a, b) and a.ending == b.ending }
+spec fn look_alike(a: Row, b: Row) -> Bool { have_one_status(a, b) and a.ending == b.ending }
 
 // Nothing that a row shows depends on the order of the parts, or on how often each arrived.
 pub proof fn order_is_ignored(parts: [Part], jumbled: [Part], now: Moment) {
@@ -585,4 +585,55 @@ proof fn one_row_is_right(a: Row, b: Row, parts: [Part], now: Moment) {
 proof fn one_status_is_right(a: Row, b: Row, parts: [Part], now: Moment) {
   require a.run == b.run, has_right_status(a, parts, now), has_right_status(b, parts, now)
   claim have_one_status(a, b)
+}
+
+// Each row of `shown` is among the others too, unless it says that it's superseded.
+pub spec fn are_among(shown: [Row], others: [Row]) -> Bool {
+  every a in shown {
+    a.status == :unknown(:superseded) or any b in others { look_alike(a, b) }
+  }
+}
+
+// What's below a complete full bulletin shows only in rows that say that it's superseded.
+pub proof fn superseded_parts_are_ignored(parts: [Part], others: [Part], now: Moment) {
+  require rules.agree_from_last_full(parts, others)
+  claim are_among(rows(parts, now), rows(others, now))
+
+  prove every a in rows(parts, now) {
+    a.status == :unknown(:superseded) or any b in rows(others, now) { look_alike(a, b) }
+  } by {
+    if a.status != :unknown(:superseded) {
+      is_right_from_last_full(a, parts, others, now)
+      prove any b in rows(others, now) { a.run == b.run }
+      prove every b in rows(others, now) {
+        if a.run == b.run { look_alike(a, b) }
+      } by {
+        one_row_is_right(a, b, others, now)
+      }
+    }
+  }
+}
+
+proof fn is_right_from_last_full(row: Row, parts: [Part], others: [Part], now: Moment) {
+  require rules.agree_from_last_full(parts, others)
+  require is_right(row, parts, now), row.status != :unknown(:superseded)
+  claim follows_rules(row, others, now)
+  claim cites_right_bulletin(row, others, now)
+  claim gives_true_reason(row, others, now)
+  claim has_right_ending(row, others)
+
+  assembly.judged_alike_from_last_full(parts, others)
+  prove not newer_full_arrived_whole(parts, row.bulletin.sequence)
+  prove every sequence: Sequence {
+    is_superseded_for(parts, sequence, row.run) == is_superseded_for(others, sequence, row.run)
+  }
+
+  prove every bulletin: Header {
+    rules.has_yet_to_open(parts, bulletin, row.run, row.bulletin.sequence)
+      == rules.has_yet_to_open(others, bulletin, row.run, row.bulletin.sequence)
+  }
+
+  prove every it: Part {
+    it.header.sequence < row.bulletin.sequence or parts.has(it) == others.has(it)
+  }
 }

@@ -19,7 +19,8 @@ type Command =
   | encode(file: cli.FileOrDash?, EncodeOptions)
   // print each run's status from the parts that were received
   | status(file: cli.FileOrDash?, StatusOptions)
-  // print the parts that were received, without expired ones, repeats or other text
+  // print the parts that were received, without repeats, other text, or
+  // expired parts that are numbered below a complete full bulletin
   | prune(file: cli.FileOrDash?, PruneOptions)
 
 data EncodeOptions {
@@ -33,7 +34,7 @@ data StatusOptions {
 }
 
 data PruneOptions {
-  at: Moment,  // the time from which the new inbox is used, such as 2027-01-06T09:30:00Z
+  at: Moment,  // the time that decides what has expired, such as 2027-01-06T09:30:00Z
 }
 
 Command is cli.Cli

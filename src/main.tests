@@ -580,7 +580,7 @@ test "prune leaves out yesterday's parts, and doesn't change the file" with scen
     expect run_command("prune --at 2027-01-06T10:00:00Z inbox.txt") == printed(short_42)
     expect scenarios.read_file("inbox.txt") == input
     expect run_command("prune --at 2027-01-06T10:00:00Z -", input) == printed(short_42)
-    expect prune_at("16:00", input) == CommandResult {}
+    expect prune_at("16:00", input) == printed(short_42)
   })
 }
 
@@ -647,10 +647,9 @@ test "prune with no parts, no file or no time" with scenarios {
   })
 }
 
-// At noon, `needed` and `spare` have expired, and `rest` hasn't.
-fn check_pruned(rest: Str, needed: Str, spare: Str = "") {
-  expect prune_at("12:00", "{needed}{spare}{rest}") == CommandResult { stdout: "{needed}{rest}" }
-  expect prune_at("16:00", "{needed}{spare}{rest}") == CommandResult {}
+// `spare` has expired by noon, and all of it by 16:00.
+fn check_pruned(kept: Str, spare: Str = "") {
+  expect prune_at(each("12:00", "16:00"), "{spare}{kept}") == CommandResult { stdout: kept }
 }
 
 test "pruning an expired closure doesn't reopen its run" with scenarios {
@@ -658,66 +657,48 @@ test "pruning an expired closure doesn't reopen its run" with scenarios {
     input = "{full_42}\n{ridge_closed_43}\n"
     expect prune_at("12:00", input) == CommandResult { stdout: input }
     expect status_at("12:00", input).stdout.contains("ridge  unknown  update 43 expired")
-    check_pruned("{full_42}\n", needed: line_of("PS1 42 1/1", "12:00", "-ridge"))
   })
 }
 
-test "prune keeps all of an expired bulletin that supersedes an opening" with scenarios {
+test "prune keeps an expired bulletin that no complete full one is above" with scenarios {
   with_tool(() => {
-    check_pruned(
-      "{full_42}\n",
-      needed: each(
-        line_of("PS1 43 1/2", "12:00", "-chute") + line_of("PS1 43 2/2", "12:00", "+gully"),
-        line_of("PU1 43 1/2", "12:00", "-chute") + line_of("PU1 43 2/2", "12:00", "+ridge"),
-      ),
+    expired = each(
+      line_of("PS1 42 1/1", "12:00", each("-ridge", "-chute +ridge")),
+      line_of("PS1 43 1/2", "12:00", "-chute") + line_of("PS1 43 2/2", "12:00", "+gully"),
+      line_of("PU1 43 1/2", "12:00", "-chute") + line_of("PU1 43 2/2", "12:00", "+ridge"),
+      line_of("PU1 43 1/1", "12:00", "-chute +gully -meadow"),
+      line_of("PU1 44 1/1", "12:00", "-chute"),
+      line_of("PU1 43 1/1", "12:00", "-gully") + line_of("PU1 44 1/1", "12:00", "-chute"),
     )
+    expect prune_at("12:00", "{expired}{full_42}") == printed("{expired}{full_42}")
   })
 }
 
-test "prune drops an expired bulletin that holds back no opening" with scenarios {
+test "prune keeps an expired, incomplete bulletin, whatever it has opened" with scenarios {
   with_tool(() => {
-    check_pruned(
-      "{full_42}\n",
-      needed: "",
-      spare: each(
-        line_of("PU1 41 1/1", "12:00", "-ridge"),
-        line_of("PS1 42 1/1", "12:00", "-chute +ridge"),
-        line_of("PU1 43 1/1", "12:00", "-chute +gully -meadow"),
-      ),
-    )
+    head = each("PS1 42 2/2", "PS1 43 2/2", "PU1 43 2/2")
+    entries = each("+bowl +glade", "+bowl +glade +ridge")
+    check_pruned(line_of(head, "12:00", entries) + "{full_42}\n")
+  })
+}
 
-    // What hasn't expired has the last word on Ridge.
+test "prune keeps an expired bulletin that only an update is above" with scenarios {
+  with_tool(() => {
     newer = line_of("PU1 44 1/1", "16:00", each("+ridge", "-ridge"))
-    check_pruned("{full_42}\n{newer}", needed: "", spare: "{ridge_closed_43}\n")
+    check_pruned("{ridge_closed_43}\n{full_42}\n{newer}")
+    check_pruned(line_of("PU1 44 1/1", "12:00", "-chute") + line_of("PU1 45 1/1", "16:00", "+bowl"))
   })
 }
 
 test "prune keeps nothing expired below a complete full bulletin" with scenarios {
   with_tool(() => {
+    check_pruned("{full_42}\n", spare: line_of("PU1 41 1/1", "12:00", "-ridge"))
+    check_pruned("{full_42}\n", spare: line_of("PS1 41 2/2", "12:00", "+bowl"))
+
     spare = "{ridge_closed_43}\n" + line_of("PS1 44 1/1", "12:00", "-ridge")
-    check_pruned("{full_42}\n", needed: line_of("PS1 45 1/1", "12:00", "+ridge"), spare)
-  })
-}
-
-test "prune keeps an expired, incomplete bulletin that has yet to open a run" with scenarios {
-  with_tool(() => {
-    head = each("PS1 42 2/2", "PS1 43 2/2", "PU1 43 2/2")
-    check_pruned("{full_42}\n", needed: line_of(head, "12:00", "+bowl +glade"))
-    check_pruned("{full_42}\n", needed: "", spare: line_of(head, "12:00", "+bowl +glade +ridge"))
-    check_pruned("{full_42}\n", needed: "", spare: line_of("PS1 41 2/2", "12:00", "+bowl"))
-  })
-}
-
-test "prune keeps an expired update that shows a hole above an opening" with scenarios {
-  with_tool(() => {
-    update = line_of("PU1 44 1/1", "12:00", "-chute")
-    check_pruned("{full_42}\n", needed: update)
-    check_pruned(
-      "{full_42}\n",
-      needed: "",
-      spare: line_of("PU1 43 1/1", "12:00", "-gully") + update,
-    )
-    check_pruned(line_of("PU1 45 1/1", "16:00", "+bowl"), needed: "", spare: update)
+    newest = line_of("PS1 45 1/1", "12:00", "+ridge")
+    expect prune_at("12:00", "{newest}{spare}{full_42}") == printed("{newest}{full_42}")
+    expect prune_at("16:00", "{newest}{spare}{full_42}") == CommandResult { stdout: newest }
   })
 }
 
@@ -725,13 +706,13 @@ test "prune keeps an expired closure for an older bulletin that's still arriving
   with_tool(() => {
     (first, last) =
       (line_of("PS1 42 1/2", "16:00", "-chute"), line_of("PS1 42 2/2", "16:00", "+ridge"))
-    closure = "{ridge_closed_43}\n"
-    check_pruned(first, needed: closure, spare: line_of("PU1 41 1/1", "12:00", "-ridge"))
-    expect status_at("13:00", prune_at("12:00", first + closure).stdout + last).stdout
+    closures = "{ridge_closed_43}\n" + line_of("PU1 41 1/1", "12:00", "-ridge")
+    check_pruned(closures + first)
+    expect status_at("13:00", prune_at("12:00", first + closures).stdout + last).stdout
       .contains("ridge  unknown  update 43 expired")
 
-    // With two versions of a part, it can never be complete.
-    check_pruned(first + line_of("PS1 42 1/2", "16:00", "-gully"), needed: "", spare: closure)
+    // With two versions of a part, it's never complete, so even what's below it stays.
+    check_pruned(closures + first + last + line_of("PS1 42 1/2", "16:00", "-gully"))
   })
 }
 
@@ -964,15 +945,13 @@ test "the drawn days with updates reach all that can be said of one" with scenar
   })
 }
 
-// Returns the model's open rows, each cut at its ending.
-fn open_rows(all_sent: [Sent], input: [u8], hour: Int) -> List<(Text, Bool)> {
-  model.expected(all_sent, input, hour).board
-    .filter(row => row.contains(" open "))
-    .map(row => (copy row.cut(',').0, row.has(',')))
+// Pruning may change a row that's superseded, and it clears the lines that were rejected.
+fn is_news(line: Text) -> Bool {
+  not line.ends_with(" is superseded") and not line.starts_with("piste: line ")
 }
 
-// Prunes a day's inbox, and has the model judge the new one. Returns whether an expired part
-// stayed.
+// Prunes a day's inbox, and has the model judge the new one. Returns whether one expired part
+// stayed and another went.
 fn check_pruned_day(seed: u64, has_updates: Bool) -> Bool {
   Day { all_sent, input, hour } = draw_day(seed, has_updates)
   outcome = run_command("prune --at {time_at(hour)}", input)
@@ -982,46 +961,48 @@ fn check_pruned_day(seed: u64, has_updates: Bool) -> Bool {
   expect outcome.stderr.lines().size == rejections.size
   for index, message in outcome.stderr.lines() { expect message.starts_with(rejections[index]) }
 
-  arrived = all_sent.flat_map(sent => sent.lines).filter(line => input.contains(line))
-  unexpired = arrived.filter(line => not any it in 10..=hour { line.contains(time_at(it)) })
-  kept = arrived.filter(line => unexpired.has(line) or outcome.stdout.contains(line))
-  in_order = kept.sorted_by(line => input.find_bytes(line) else panic("it arrived"))
-  expect outcome.stdout == in_order.map(line => "{line}\n").join("")
+  kept = model.kept_lines(all_sent, input, hour)
+  expect outcome.stdout == kept.map(line => "{line}\n").join("")
 
-  for later in hour..=13 {
+  for at in 9..=13 {
     (before, after) =
-      (open_rows(all_sent, input, later), open_rows(all_sent, outcome.stdout, later))
-    expect after.map(row => row.0) == before.map(row => row.0)
-    for index, (_, had_ending) in before { expect after[index].1 or not had_ending }
+      (model.expected(all_sent, input, at), model.expected(all_sent, outcome.stdout, at))
+    expect after.board.filter(is_news) == before.board.filter(is_news)
+    expect after.warnings == before.warnings
   }
 
   expect run_command("prune --at {time_at(hour)}", outcome.stdout)
     == CommandResult { stdout: outcome.stdout }
-  kept.size > unexpired.size
+
+  arrived = all_sent.flat_map(sent => sent.lines).filter(line => input.contains(line))
+  kept.size < arrived.size and any it in 10..=hour { outcome.stdout.contains(time_at(it)) }
 }
 
-test "pruning opens no run and hides no loss, whatever the link does" (seed: u64, has_updates: Bool)
+test "prune agrees with the model, whatever the link does" (seed: u64, has_updates: Bool)
     with scenarios {
   with_tool(() => { _ = check_pruned_day(seed, has_updates) })
 }
 
-test "the drawn days reach inboxes in which an expired part has to stay" with scenarios {
+test "the drawn days reach inboxes in which one expired part stays and another goes"
+    with scenarios {
   with_tool(() => {
     var days = 0
-    for seed in 0..60 {
-      if check_pruned_day(u64(seed), has_updates: true) { days += 1 }
+    for seed in 0..100 {
+      for has_updates in [false, true] {
+        if check_pruned_day(u64(seed), has_updates) { days += 1 }
+      }
     }
 
     expect days >= 10
   })
 }
 
-// What `status` says of runs and bulletins, but for superseded rows, which may widen the columns.
+// What `status` says of runs and bulletins. It has single spaces, since a superseded row may widen
+// the columns.
 fn news(input: [u8], hour: Int) -> List<Text> {
   outcome = run_command("status --at {time_at(hour)}", input)
-  (outcome.stdout + outcome.stderr).lines()
-    .filter(line => not line.ends_with(" is superseded") and not line.starts_with("piste: line "))
-    .map(line => line.words().list().join(" "))
+  said = outcome.stdout + outcome.stderr
+  said.lines().map(line => line.words().list().join(" ")).filter(is_news)
 }
 
 test "status gives the same news if the inbox is pruned partway through the day" (seed: u64)

@@ -1,5 +1,5 @@
-// A plain model of what `status` should print. It works from what the patrol meant and which lines
-// got through, so it reads no part, and it mustn't import any of the program's modules.
+// A plain model of what `status` and `prune` should print. It works from what the patrol meant and
+// which lines got through, so it reads no part, and it mustn't import any of the program's modules.
 
 pub data Bulletin {
   is_update: Bool,
@@ -170,4 +170,14 @@ pub fn expected(all_sent: [Sent], input: [u8], hour: Int) -> Expected {
   board = runs.sorted().filter_map(run => board_line(run, all_heard, hour))
   warnings += name_warnings(runs.sorted(), all_heard)
   Expected { board, rejections, warnings }
+}
+
+// Returns the lines that `prune` keeps, in the order in which they first arrived.
+pub fn kept_lines(all_sent: [Sent], input: [u8], hour: Int) -> List<Text> {
+  all_heard = all_sent.map(sent => sent.heard(input))
+  all_sent
+    .filter(it => hour < it.bulletin.until or not is_made_good(it.bulletin.sequence, all_heard))
+    .flat_map(sent => sent.lines)
+    .filter(line => input.contains(line))
+    .sorted_by(line => input.find_bytes(line) else panic("it arrived"))
 }

@@ -25,7 +25,7 @@ fn draw_bulletin(edit rng: Rng, tag: u32) -> List<Part> {
   parts
 }
 
-fn rows_that_count(parts: [Part], now: Moment) -> List<Row> {
+fn rows_that_count(parts: [Part], now: Moment) -> List<board.Row> {
   board.rows(parts, now).filter(row => row.status != :unknown(:superseded))
 }
 
@@ -45,12 +45,17 @@ test "pruning at any time changes no row or warning, whatever arrives later" (se
         if rng.chance(0.75) { inbox.push(sent) }
         if rng.chance(0.5) { late.push(sent) }
 
-        // Any part may have a second version, but a late one of a full bulletin is exempt.
         rival = Part { ..sent, entries: [Entry { state: :closed, run: "d" }] }
         if rng.chance(0.05) { inbox.push(rival) }
-        if rng.chance(0.05) and sent.header.kind == :update { late.push(rival) }
+        if rng.chance(0.05) { late.push(rival) }
       }
     }
+
+    // A later part that contradicts a complete full bulletin is exempt.
+    arrivals = Arrivals.of(inbox)
+    late.retain(it => {
+      inbox.has(it) or not (it.header.kind == :full and arrivals.is_complete(it.header))
+    })
 
     kept = kept_parts(inbox, hour(rng.between(0, 3)))
     expect kept.is_empty() == inbox.is_empty()

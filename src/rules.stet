@@ -196,52 +196,16 @@ pub spec fn is_unlisted(parts: [Part], run: Str, sequence: Int) -> Bool {
     }
 }
 
-// A bulletin with this number makes the run open.
-pub spec fn is_opened_by(parts: [Part], run: Str, cited: Int, now: Moment) -> Bool {
-  (any opening in parts {
-    opening.header.sequence == cited
-      and says(opening, :open, run)
-      and in_force(parts, opening.header, run, now)
-      and arrived_whole(parts, opening.header)
+// The same numbers are below a complete full bulletin in both, and all the other parts are the
+// same.
+pub spec fn agree_from_last_full(parts: [Part], others: [Part]) -> Bool {
+  (every sequence: Sequence {
+    newer_full_arrived_whole(parts, sequence) == newer_full_arrived_whole(others, sequence)
   })
-    and every closure in parts {
-      not says(closure, :closed, run) or closure.header.sequence < cited
-    }
-}
-
-// The bulletin closes the run, supersedes its opening under `cited`, or calls for an ending.
-pub spec fn bears_on(parts: [Part], bulletin: Header, run: Str, cited: Int) -> Bool {
-  (bulletin_says(parts, bulletin, :closed, run) and bulletin.sequence >= cited)
-    or (arrived_whole(parts, bulletin)
-      and bulletin.sequence > cited
-      and (bulletin.kind == :full or bulletin_says(parts, bulletin, :open, run)))
-    or has_yet_to_open(parts, bulletin, run, cited)
-    or (bulletin.kind == :update
-      and bulletin.sequence - 1 > cited
-      and is_missing(parts, bulletin.sequence - 1))
-}
-
-// The bulletin is still awaited, and its missing parts would make it complete.
-pub spec fn is_pending(parts: [Part], bulletin: Header) -> Bool {
-  arrived_partly(parts, bulletin)
-    and parts_agree(parts, bulletin)
-    and not newer_full_arrived_whole(parts, bulletin.sequence)
-}
-
-pub spec fn unexpired_at(parts: [Part], now: Moment) -> [Part] {
-  parts.filter(received => now < received.header.expires)
-}
-
-// Pruning keeps this bulletin even if it has expired.
-pub spec fn must_stay(parts: [Part], bulletin: Header, now: Moment) -> Bool {
-  unexpired = unexpired_at(parts, now)
-  not newer_full_arrived_whole(parts, bulletin.sequence)
-    and ((any run: RunName {
-      any cited: Sequence {
-        is_opened_by(unexpired, run, cited, now) and bears_on(parts, bulletin, run, cited)
-      }
+    and (every it in parts {
+      others.has(it) or newer_full_arrived_whole(parts, it.header.sequence)
     })
-      or any older: Header {
-        is_pending(unexpired, older) and older.sequence <= bulletin.sequence
-      })
+    and every it in others {
+      parts.has(it) or newer_full_arrived_whole(parts, it.header.sequence)
+    }
 }

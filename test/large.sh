@@ -43,7 +43,7 @@ echo 'open Run 4' | update 3 | cat older - | status > board 2> err
 sed 's/Run/Rum/' runs.txt | update 2 | cat older - | status > board 2> err
 [ "$(grep -c "^piste: rum-[0-9]* isn't in bulletin 1\$" err)" -eq 200000 ]
 
-# Pruning drops repeats, and an expired bulletin unless it holds back an older one.
+# Pruning drops repeats, and an expired bulletin if a higher full one is complete.
 prune() { "$PROGRAM" prune --at 2027-01-06T09:00:00Z; }
 "$PROGRAM" encode --sequence 2 --expires 2027-01-06T09:00:00Z runs.txt > expired
 cat expired parts parts | prune > pruned
