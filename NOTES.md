@@ -2,15 +2,7 @@
 
 ## Open questions about the spec
 
-- Is it right that `prune` keeps some expired parts? Its ticket leaves them all out. But if update 43
-  closes a run until noon, and bulletin 42 opens it until four, then dropping 43 at noon shows the
-  run open. Rules 1, 3, 9 and 10 outrank the ticket, so such a bulletin stays while it's needed.
-- Should `prune` also keep an expired bulletin whose loss only makes the board more cautious? Today
-  it doesn't. So a closure that it superseded counts again, and if an update that stays is numbered
-  just above it, it's reported as missing.
-- Should `prune` keep expired closures for a while, in case an older bulletin is yet to arrive? Today
-  it keeps them only for one that has begun to arrive. One that's wholly late, and outlasts the
-  closure, can open the run.
+None.
 
 ## Rules that must always hold
 
@@ -34,10 +26,11 @@ A *bulletin* is either a full bulletin or an update, unless a rule says which.
 11. An update never changes the status of a run that it doesn't name.
 12. With no update in the input, and no `--update`, every answer is as it was before updates were
     added.
-13. `prune` never loses a valid part that hasn't expired.
+13. `prune` never loses a valid part that hasn't expired at its TIME.
 14. Every line that `prune` prints is a valid part that was in its input, and none is printed twice.
-15. `prune` is no way around rules 1, 3, 9 and 10. At its time or later, the new inbox shows no run
-    open that the old one wouldn't, and no open row loses its ending.
+15. Whatever TIME is typed, pruning changes nothing that `status` says of runs or bulletins, at any
+    time and whatever arrives later, except in rows that say `is superseded`. Only a later part that
+    contradicts a complete full bulletin, making it incomplete, is exempt.
 
 ## Other rules
 
@@ -89,8 +82,3 @@ A *bulletin* is either a full bulletin or an update, unless a rule says which.
 - `prune` prints the parts that it keeps in the order in which they first arrived. It drops leading
   zeros, so parts that differ only in those are repeats. It leaves a part's names, and the order of
   its entries, as they are.
-- `prune` keeps an expired bulletin only if no higher full bulletin is complete, and one of these is
-  true. A run that the unexpired parts alone would show open is one that it closes, under as high a
-  number, or supersedes, or gives an ending, by being incomplete or by showing a hole. Or it's
-  numbered as high as an unexpired bulletin that's still awaited, and could yet be completed.
-- `prune` keeps all that has arrived of an expired bulletin, or none of it, and doesn't say which.

@@ -3,7 +3,7 @@
 A command that sends ski run bulletins over a link that carries 160 characters at a time. `encode`
 turns a list of runs into numbered parts. `status` reads the parts that arrived, even if they're
 shuffled, repeated or damaged, and prints each run's status as of a given time. `prune` clears out
-the parts that have expired.
+the expired parts that a full bulletin has replaced.
 
 One good part is enough to close a run. Opening one takes a whole, unexpired bulletin that's newer
 than whatever last closed it. A *full* bulletin, whose parts begin `PS1`, speaks for the whole
@@ -109,10 +109,11 @@ out is a full bulletin numbered above it.
 
 ## Pruning
 
-`prune` prints a clean inbox to use from then on, and never changes the file. It leaves out expired
-parts, repeats, and all text that isn't a valid part. The rest come one to a line, in the order in
-which they first arrived, even if they're superseded or incomplete. It reports rejected lines as
-`status` does, but exits 0. Here 43 has expired, and goes.
+`prune` prints a clean inbox to use from then on, and never changes the file. **It leaves a valid
+part out just when it has expired and a full bulletin with a higher number is complete,** expired or
+not. So with no complete full bulletin, all stay. It also leaves out repeats, and all text that isn't
+a valid part. The rest come one to a line, in the order in which they first arrived. It reports
+rejected lines as `status` does, but exits 0. Here 43 has expired and is below 44, so it goes.
 
     $ echo 'see you at the hut' >> inbox.txt
     $ piste prune --at 2027-01-06T14:00:00Z inbox.txt > new.txt && mv new.txt inbox.txt
@@ -126,19 +127,12 @@ which they first arrived, even if they're superseded or incomplete. It reports r
 Stop whatever writes to the inbox first. `mv` replaces the file, so parts that go to the old one are
 lost with no warning.
 
-**An expired bulletin stays while it keeps an older one from showing a run open,** or gives an open
-row its ending. Had 47 closed Bunny Hill until 15:00, dropping it then would open the run again on
-the word of 44. So it would stay until 44 had expired or been replaced. For the same reason, one
-stays while an unexpired bulletin, numbered no higher, is still arriving.
+Even with a mistyped time, pruning changes nothing that `status` says of runs or bulletins, at any
+time and whatever arrives later. There are two exceptions:
 
-What has gone is forgotten:
-
-- An older bulletin that only begins to arrive afterward can open a run that a pruned one had closed.
-  That includes one that was reported as missing, and is sent again.
-- The rest of a pruned bulletin no longer completes it, so an older opening stands, with an ending.
-- An unexpired closure counts again if what superseded it has gone.
-- A pruned number is reported as missing if the update above it stays.
-- Names in updates aren't checked once the last full bulletin has gone.
+- A row that says `is superseded` may cite another bulletin, or go, which can narrow the columns.
+- A later part may contradict a complete full bulletin, and so make it incomplete. What's below that
+  bulletin then counts again, but not what was pruned, so an older opening can show.
 
 ## What's proved
 
@@ -182,22 +176,21 @@ for a run if it hasn't expired, and no newer, complete bulletin has replaced its
   higher full bulletin is complete. No others are. The parts found missing are just those that
   haven't arrived. The names picked are just those that a later update has and the last complete full
   bulletin lacks, each once and in order.
-- **Pruning.** Given the valid parts, every one that hasn't expired is kept, and none is added or
-  repeated. An expired one is kept only in the cases that NOTES.md lists. Each is written out as a
-  valid part that reads back the same.
-- **The board after pruning.** From that time on, and **only until more parts arrive**, the same runs
-  are open as without pruning, and cite the same numbers. A run that would be closed still is. An
-  open row that would have an ending still has one, though it may name another number.
+- **Pruning.** Given the valid parts, one goes just when it has expired and a higher full bulletin is
+  complete. None is added or repeated, and if there are any, at least one stays. Each is written out
+  as a valid part that reads back the same.
+- **The board after pruning.** Whatever time is typed, at any time and whatever arrives later, the
+  rows are the same as without pruning, endings included, but for those that say `is superseded`. The
+  same warnings are picked. This assumes that no later part makes a complete full bulletin incomplete.
 
 The proofs stop at those steps. None covers src/main.stet, which joins them, or src/report.stet,
 which puts their answers into words.
 
-They also speak only of the parts in the inbox, so **a pruned part counts as one that never
-arrived**. And they take the patrol's names and numbers as typed. So a run that the patrol closed can
-still be shown open with no ending if:
+They also take the patrol's names and numbers as typed. So a run that the patrol closed can still be
+shown open with no ending if:
 
 - all of the bulletin that closes it was lost, and no update shows the hole
-- its closure expired and was pruned, and an older opening arrived afterward
+- its closure was pruned, and a later part contradicts the full bulletin that had replaced it
 - its closure is numbered below a complete bulletin that opens it
 - its closure is misspelled, and so closes another run
 
@@ -210,11 +203,9 @@ still be shown open with no ending if:
   `encode`, a link that loses, repeats, shuffles, damages and joins lines, and `status`, whose output
   is compared with a plain model's, on days with updates and on days without. A script sends a
   bulletin of 200,000 runs, also as one line, and an update of 100,000.
-- Drawn days go through `prune` too, and the model judges the new inbox. That parts are printed in
-  the order in which they first arrived is only tested.
-- That pruning opens no run and removes no ending when more parts arrive, if they're the missing
-  parts of an unexpired bulletin, or are numbered above all that the old inbox had. For other late
-  parts it isn't always true, as "Pruning" above says.
+- Drawn days go through `prune` too, whose output is compared with the model's, and on to `status`
+  with the parts that came later. That parts are printed in the order in which they first arrived is
+  only tested.
 - That an update is packed just as a full bulletin is, and that without updates every answer is as
   it was before they were added.
 - That nothing is received from a part with other damage: bytes changed, added or lost inside it,
