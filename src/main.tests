@@ -647,6 +647,22 @@ test "prune with no parts, no file or no time" with scenarios {
   })
 }
 
+const nothing_pruned = "piste: no valid parts, so nothing is pruned\n"
+
+fn as_utf16(ascii: [u8]) -> List<u8> { ascii.flat_map(byte => [byte, 0]) }
+
+test "prune refuses an inbox that was saved as UTF-16" with scenarios {
+  with_tool(() => {
+    mark = each("".bytes, [u8(0xff), 0xfe][..])
+    expect prune_at("13:00", concat([mark, as_utf16("{bowl_open_42}\n")])) == CommandResult {
+      exit_code: 1,
+      stderr: "piste: line 1 is rejected: its checksum is wrong or missing\n"
+        + "piste: line 2 is rejected: its checksum is wrong or missing\n"
+        + nothing_pruned,
+    }
+  })
+}
+
 // `spare` has expired by noon, and all of it by 16:00.
 fn check_pruned(kept: Str, spare: Str = "") {
   expect prune_at(each("12:00", "16:00"), "{spare}{kept}") == CommandResult { stdout: kept }
