@@ -4,6 +4,7 @@ import random { Rng }
 import server/scenarios { CommandResult, run_command, start_command }
 import ./link
 import ./model { Bulletin, Sent, time_at }
+import ./samples { DrawnPart, draw_padding }
 
 const morning_runs = """
   open Bunny Hill
@@ -663,6 +664,28 @@ test "prune refuses an inbox that was saved as UTF-16" with scenarios {
   })
 }
 
+test "prune only empties an inbox that's blank" (noise: List<u8>, drawn: DrawnPart, seed: u64)
+    with scenarios {
+  with_tool(() => {
+    var rng = random.new(seed)
+    line = drawn.build().line()
+    blanks = "{draw_padding(edit rng)}\n{draw_padding(edit rng)}".into_bytes()
+    for input in [blanks, noise, as_utf16(line), concat([blanks, line[1..], blanks])] {
+      outcome = prune_at("13:00", input)
+      if input.utf8() is some(text) and text.is_blank() {
+        expect outcome == CommandResult {}
+      } else {
+        rejections = status_at("13:00", input).stderr.cut_text("piste: no valid parts").0
+        expect outcome == CommandResult { exit_code: 1, stderr: "{rejections}{nothing_pruned}" }
+      }
+
+      // One valid part is enough, whenever it expires.
+      saved = prune_at("13:00", concat([input, line]))
+      expect saved.exit_code == 0 and saved.stdout == "{line}\n"
+    }
+  })
+}
+
 // `spare` has expired by noon, and all of it by 16:00.
 fn check_pruned(kept: Str, spare: Str = "") {
   expect prune_at(each("12:00", "16:00"), "{spare}{kept}") == CommandResult { stdout: kept }
@@ -971,14 +994,17 @@ fn is_news(line: Text) -> Bool {
 fn check_pruned_day(seed: u64, has_updates: Bool) -> Bool {
   Day { all_sent, input, hour } = draw_day(seed, has_updates)
   outcome = run_command("prune --at {time_at(hour)}", input)
-  expect outcome.exit_code == 0
-
-  rejections = model.expected(all_sent, input, hour).rejections
-  expect outcome.stderr.lines().size == rejections.size
-  for index, message in outcome.stderr.lines() { expect message.starts_with(rejections[index]) }
-
   kept = model.kept_lines(all_sent, input, hour)
   expect outcome.stdout == kept.map(line => "{line}\n").join("")
+
+  rejections = model.expected(all_sent, input, hour).rejections
+  is_refused = kept.is_empty() and not rejections.is_empty()
+  expect outcome.exit_code == if is_refused { 1 } else { 0 }
+  expect outcome.stderr.ends_with(nothing_pruned) == is_refused
+
+  messages = outcome.stderr.trim_suffix(nothing_pruned).lines()
+  expect messages.size == rejections.size
+  for index, message in messages { expect message.starts_with(rejections[index]) }
 
   for at in 9..=13 {
     (before, after) =
