@@ -31,6 +31,7 @@ A *bulletin* is either a full bulletin or an update, unless a rule says which.
 15. Whatever TIME is typed, pruning changes nothing that `status` says of runs or bulletins, at any
     time and whatever arrives later, except in rows that say `is superseded`. Only a later part that
     contradicts a complete full bulletin, making it incomplete, is exempt.
+16. `prune` never exits 0 with empty output, unless its input was empty or blank.
 
 ## Other rules
 

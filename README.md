@@ -60,7 +60,7 @@ All three commands read standard input if there's no file, or it's `-`.
 | Exit code | Meaning |
 |-|-|
 | 0 | All is well, though parts or whole bulletins may be missing, and `prune` may have cleared rejected lines. |
-| 1 | `encode` found a mistake and printed no parts, or `status` rejected all or some of a line and printed the statuses from the rest. |
+| 1 | `encode` found a mistake and printed no parts, `status` rejected all or some of a line and printed the statuses from the rest, or `prune` found a rejected line and no valid part. |
 | 2 | The command line is wrong, or the input can't be read. |
 | 3 | The output couldn't be written. |
 
@@ -123,6 +123,11 @@ rejected lines as `status` does, but exits 0. Here 43 has expired and is below 4
     PS1 44 1/1 2027-01-06T16:00:00Z
     PU1 45 1/1 2027-01-06T16:00:00Z
     PU1 46 1/1 2027-01-06T16:00:00Z
+
+If the input has a rejected line and no valid part, as when it was saved as UTF-16, `prune` prints
+nothing and exits 1, so that `&& mv` leaves the inbox alone. Empty or blank input exits 0.
+
+    piste: no valid parts, so nothing is pruned
 
 Stop whatever writes to the inbox first. `mv` replaces the file, so parts that go to the old one are
 lost with no warning.
@@ -205,7 +210,7 @@ shown open with no ending if:
   bulletin of 200,000 runs, also as one line, and an update of 100,000.
 - Drawn days go through `prune` too, whose output is compared with the model's, and on to `status`
   with the parts that came later. That parts are printed in the order in which they first arrived is
-  only tested.
+  only tested, and so is that an inbox with a rejected line and no valid part is refused.
 - That an update is packed just as a full bulletin is, and that without updates every answer is as
   it was before they were added.
 - That nothing is received from a part with other damage: bytes changed, added or lost inside it,

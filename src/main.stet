@@ -117,9 +117,15 @@ fn show_status(input: Path?, options: StatusOptions) -> u8 {
   if exit_code == 0 and received.has_rejects { exit_bad_input } else { exit_code }
 }
 
-// Rejected lines don't change the exit code, since clearing them is the job.
+// Clearing rejected lines is the job. But if that's all there is, the inbox may only be unreadable,
+// and an empty one mustn't take its place.
 fn prune(input: Path?, options: PruneOptions) -> u8 {
-  print_parts(pruning.kept_parts(receive(input).parts, options.at))
+  received = receive(input)
+  if received.parts.is_empty() and received.has_rejects {
+    return io.report(exit_bad_input, "piste: no valid parts, so nothing is pruned")
+  }
+
+  print_parts(pruning.kept_parts(received.parts, options.at))
 }
 
 fn main() -> u8 {
