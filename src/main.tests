@@ -461,6 +461,22 @@ test "no name is warned of without a complete full bulletin" with scenarios {
   })
 }
 
+const bowl_open_42 = "PS1 42 1/1 2027-01-06T16:00:00Z 63008360 -chute +bowl +ridge 32441d05"
+
+test "status warns of a number that's used twice, and the rows stay as they were" with scenarios {
+  with_tool(() => {
+    shortened = "PS1 42 1/1 2027-01-06T12:00:00Z 63008360 -chute +bowl +ridge 5c174bba"
+    outcome = status_at("13:00", "{bowl_open_42}\n{shortened}\n")
+    expect outcome.exit_code == 0
+    expect outcome.stderr == "piste: more than one bulletin is numbered 42\n"
+    expect outcome.stdout.lines() == [
+      "bowl   open    bulletin 42 expires 2027-01-06T16:00:00Z",
+      "chute  closed  bulletin 42 expires 2027-01-06T16:00:00Z",
+      "ridge  open    bulletin 42 expires 2027-01-06T16:00:00Z",
+    ]
+  })
+}
+
 test "a damaged part is reported, and the bulletin then only closes runs" with scenarios {
   with_tool(() => {
     outcome = status_at("09:00", morning_2.replace("keg", "kog") + morning_1)
@@ -754,8 +770,6 @@ test "prune keeps an expired closure for an older bulletin that's still arriving
     check_pruned(closures + first + last + line_of("PS1 42 1/2", "16:00", "-gully"))
   })
 }
-
-const bowl_open_42 = "PS1 42 1/1 2027-01-06T16:00:00Z 63008360 -chute +bowl +ridge 32441d05"
 
 test "an opening that's sent again after pruning doesn't undo a newer closure" with scenarios {
   with_tool(() => {
