@@ -477,6 +477,44 @@ test "status warns of a number that's used twice, and the rows stay as they were
   })
 }
 
+test "any field of the header makes a second bulletin, but a repeat doesn't" with scenarios {
+  with_tool(() => {
+    first = line_of("PS1 42 1/1", "16:00", "+bowl")
+    (second, count) = each(
+      (line_of("PU1 42 1/1", "16:00", "+bowl"), 1),
+      (line_of("PS1 42 1/2", "16:00", "+bowl"), 1),
+      (line_of("PS1 42 1/1", "09:00", "+bowl"), 1),
+      ("{bowl_open_42}\n", 1),
+      (first, 0),
+      (line_of("PS1 042 01/01", "16:00", "+bowl"), 0),
+      (line_of("PS1 42 1/1", "16:00", "-bowl"), 0),
+    )
+    expect status_at("10:00", first + second).stderr.count("is numbered 42\n") == count
+  })
+}
+
+test "each shared number is warned of once, lowest first, between holes and names" with scenarios {
+  with_tool(() => {
+    input = line_of("PU1 10 1/1", "16:00", "-bowel")
+      + line_of("PU1 10 1/1", "09:00", "-bowl")
+      + line_of("PS1 10 1/2", "09:00", "-bowl")
+      + line_of("PS1 7 1/1", "16:00", "-bowl")
+      + line_of("PU1 7 1/1", "16:00", "-bowl")
+      + line_of("PS1 8 1/1", "09:00", "+bowl")
+      + line_of("PU1 8 1/1", "09:00", "+bowl")
+    outcome = status_at("10:00", input)
+    expect outcome.exit_code == 0
+    expect outcome.stderr.lines() == [
+      "piste: bulletin 10 is incomplete: missing 2 of 2",
+      "piste: bulletin 9 is missing",
+      "piste: more than one bulletin is numbered 8",
+      "piste: more than one bulletin is numbered 10",
+      "piste: bowel isn't in bulletin 8",
+    ]
+    expect prune_at("10:00", input) == CommandResult { stdout: input }
+  })
+}
+
 test "a damaged part is reported, and the bulletin then only closes runs" with scenarios {
   with_tool(() => {
     outcome = status_at("09:00", morning_2.replace("keg", "kog") + morning_1)

@@ -162,6 +162,13 @@ pub fn expected(all_sent: [Sent], input: [u8], hour: Int) -> Expected {
     if not is_made_good(number, all_heard) { warnings.push("piste: bulletin {number} is missing") }
   }
 
+  for number in Set.of(all_heard.map(it => it.bulletin.sequence)).keys().sorted() {
+    is_shared = all_heard.count(it => it.bulletin.sequence == number) > 1
+    if is_shared and not is_made_good(number, all_heard) {
+      warnings.push("piste: more than one bulletin is numbered {number}")
+    }
+  }
+
   if all_heard.is_empty() {
     warnings.push("piste: no valid parts, so no run's status is known")
   }
