@@ -76,6 +76,7 @@ bulletins: `, but bulletin K is missing`, `, but bulletin M is incomplete` or
 `, but update M is incomplete`. Where a full bulletin and an update tie, a row or an ending names the
 full one.
 
-A reader warns of each incomplete bulletin and each missing number, unless a higher full bulletin is
-complete. Then it warns of each run that a valid part of an update above N names, and no complete
-full bulletin numbered N lists, where N is the highest number of a complete full bulletin.
+A reader warns of each incomplete bulletin, each missing number, and each number that valid parts of
+two or more bulletins carry, unless a higher full bulletin is complete. Then it warns of each run that
+a valid part of an update above N names, and no complete full bulletin numbered N lists, where N is
+the highest number of a complete full bulletin.

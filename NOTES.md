@@ -25,7 +25,7 @@ A *bulletin* is either a full bulletin or an update, unless a rule says which.
     missing. K is missing if update K+1 has a valid part, and no valid part is numbered K.
 11. An update never changes the status of a run that it doesn't name.
 12. With no update in the input, and no `--update`, every answer is as it was before updates were
-    added.
+    added, but for the warning that more than one bulletin has a number.
 13. `prune` never loses a valid part that hasn't expired at its TIME.
 14. Every line that `prune` prints is a valid part that was in its input, and none is printed twice.
 15. Whatever TIME is typed, pruning changes nothing that `status` says of runs or bulletins, at any
@@ -75,7 +75,11 @@ A *bulletin* is either a full bulletin or an update, unless a rule says which.
 - A warning names a bulletin's missing parts even if it has expired, or two versions of another part
   differ. Only a higher, complete, full bulletin stops that warning, or the one about a missing
   number.
-- The warnings about missing numbers come after those about missing parts, lowest first.
+- `status` warns once of each number that valid parts of two or more bulletins carry, of either kind,
+  complete or not and expired or not, unless a higher full bulletin is complete. Two versions of one
+  part belong to one bulletin, so they don't get that warning.
+- The warnings about missing numbers come after those about missing parts, and then those about
+  shared numbers, each lowest first.
 - A line of an unknown version is rejected as not `in the PS1 format`, which covers `PU1` parts too.
 - The reader accepts leading zeros in a part's numbers, though the encoder writes none.
 - The reader takes a name as it's spelled in the part. The encoder never writes `north--face`, but

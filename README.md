@@ -55,6 +55,12 @@ A valid part counts wherever it stands in a line, so parts may run together, or 
 text that isn't white space, and as `rejected` if it has only such text. It also says which parts of
 a bulletin are still missing.
 
+If two bulletins carry one number, as when 42 is sent again with an earlier expiry, no reader can tell
+which came last. Both count, and standard error says so until a higher full bulletin is complete. A
+repeat of a bulletin isn't a second one.
+
+    piste: more than one bulletin is numbered 42
+
 All three commands read standard input if there's no file, or it's `-`.
 
 | Exit code | Meaning |
@@ -177,10 +183,10 @@ for a run if it hasn't expired, and no newer, complete bulletin has replaced its
   show the run open with no ending. This assumes that the bulletin's parts don't contradict that
   closure. If a whole bulletin is lost, and one or more updates arrive above it but no full bulletin,
   only a newer one can show any run open with no ending.
-- **Warnings.** Each incomplete bulletin and each missing number is picked for one warning, unless a
-  higher full bulletin is complete. No others are. The parts found missing are just those that
-  haven't arrived. The names picked are just those that a later update has and the last complete full
-  bulletin lacks, each once and in order.
+- **Warnings.** Each incomplete bulletin, each missing number and each number that two bulletins carry
+  is picked for one warning, unless a higher full bulletin is complete. No others are. The parts found
+  missing are just those that haven't arrived. The names picked are just those that a later update has
+  and the last complete full bulletin lacks, each once and in order.
 - **Pruning.** Given the valid parts, one goes just when it has expired and a higher full bulletin is
   complete. None is added or repeated, and if there are any, at least one stays. Each is written out
   as a valid part that reads back the same.
@@ -212,7 +218,7 @@ shown open with no ending if:
   with the parts that came later. That parts are printed in the order in which they first arrived is
   only tested, and so is that an inbox with a rejected line and no valid part is refused.
 - That an update is packed just as a full bulletin is, and that without updates every answer is as
-  it was before they were added.
+  it was before they were added, but for the warning about a shared number.
 - That nothing is received from a part with other damage: bytes changed, added or lost inside it,
   bursts of noise, and the start of one part spliced to the end of another. A CRC-32 lets about one
   in four billion random changes through, so this can't hold for all damage.

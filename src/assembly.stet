@@ -1,6 +1,7 @@
 // Gathers the parts of each bulletin, to tell which bulletins have arrived whole.
 import ./rules {
-  arrived_partly, arrived_whole, has_part, is_missing, newer_full_arrived_whole, parts_agree,
+  arrived_partly, arrived_whole, has_part, is_missing, is_shared, newer_full_arrived_whole,
+  parts_agree,
 }
 import ./runs { Entry }
 import ./wire { Header, Part, Positive, Sequence }
@@ -271,6 +272,38 @@ pub fn Arrivals.holes(self) -> List<Sequence> {
   claim every at in 1..result.size { result[at - 1] < result[at] }
 
   @missing.keys().filter(sequence => sequence >= @cutoff).sorted()
+}
+
+// Returns the numbers that more than one bulletin carries, lowest first, unless they're superseded.
+pub fn shared_numbers(parts: [Part], arrivals: Arrivals) -> List<Sequence> {
+  proved require every sequence: Sequence {
+    (sequence < arrivals.cutoff) == newer_full_arrived_whole(parts, sequence)
+  }
+
+  claim every sequence: Sequence {
+    result.has(sequence)
+      == (is_shared(parts, sequence) and not newer_full_arrived_whole(parts, sequence))
+  }
+
+  claim every at in 1..result.size { result[at - 1] < result[at] }
+
+  var first_seen = Map<Sequence, Header>(), numbers = Set<Sequence>()
+  for at, Part { header, .. } in parts {
+    invariant every it in parts[..at] { first_seen.has(it.header.sequence) }
+    invariant every sequence, first in first_seen {
+      first.sequence == sequence and any it in parts { it.header == first }
+    }
+
+    invariant every sequence: Sequence {
+      numbers.has(sequence) == any it in parts[..at] {
+        it.header.sequence == sequence and first_seen.get(sequence) != some(it.header)
+      }
+    }
+
+    if first_seen.get_or_insert(header.sequence, header) != header { numbers.add(header.sequence) }
+  }
+
+  numbers.keys().filter(sequence => sequence >= arrivals.cutoff).sorted()
 }
 
 // The receiver is told of every missing number, unless a higher full bulletin is complete, and of

@@ -109,6 +109,10 @@ fn show_status(input: Path?, options: StatusOptions) -> u8 {
     Log.line("piste: {system.unquoted_line(report.missing_warning(sequence))}")
   }
 
+  for sequence in assembly.shared_numbers(received.parts, arrivals) {
+    Log.line("piste: {system.unquoted_line(report.shared_warning(sequence))}")
+  }
+
   for unlisted in misspelling.unlisted_runs(received.parts, arrivals) {
     Log.line("piste: {system.unquoted_line(report.unlisted_warning(unlisted))}")
   }

@@ -346,6 +346,7 @@ test "an update and a full bulletin with one header don't complete each other" w
     expect outcome.stderr.lines() == [
       "piste: update 43 is incomplete: missing 1 of 2",
       "piste: bulletin 43 is incomplete: missing 2 of 2",
+      "piste: more than one bulletin is numbered 43",
     ]
     expect outcome.stdout.lines() == [
       "bowl   open    bulletin 42 expires 2027-01-06T16:00:00Z, but bulletin 43 is incomplete",
@@ -444,6 +445,7 @@ test "only the complete full bulletins with the highest number list a run" with 
     expect status_at("10:00", input).stderr.lines() == [
       "piste: bulletin 7 is incomplete: missing 2 of 2",
       "piste: bulletin 9 is incomplete: missing 2 of 2",
+      "piste: more than one bulletin is numbered 7",
       "piste: level isn't in bulletin 7",
       "piste: newer isn't in bulletin 7",
       "piste: older isn't in bulletin 7",
@@ -1030,6 +1032,7 @@ test "the drawn days with updates reach all that can be said of one" with scenar
     }
 
     expect said.count("isn't in bulletin") >= 10
+    expect said.count("more than one bulletin") >= 10
     for words in ["but bulletin 12 is missing", "piste: bulletin 7 is missing"] {
       expect said.contains(words)
     }

@@ -1,7 +1,7 @@
 // Decides which parts stay in an inbox.
 part proofs/pruning
 
-import ./assembly { Arrivals, covers }
+import ./assembly { Arrivals, covers, shared_numbers }
 import ./board { are_among, is_expired }
 import ./misspelling { Unlisted, unlisted_runs }
 import ./rules { agree_from_last_full, arrived_whole, newer_full_arrived_whole }
@@ -91,6 +91,10 @@ pub proof fn pruning_changes_no_warning(
   }
 
   claim every it: Sequence { after.holes().has(it) == before.holes().has(it) }
+  claim every it: Sequence {
+    shared_numbers(pruned, after).has(it) == shared_numbers(unpruned, before).has(it)
+  }
+
   claim every it: Unlisted {
     unlisted_runs(pruned, after).has(it) == unlisted_runs(unpruned, before).has(it)
   }

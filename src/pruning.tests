@@ -33,6 +33,7 @@ fn warnings(parts: [Part]) -> List<Text> {
   arrivals = Arrivals.of(parts)
   arrivals.awaited().map(((bulletin, arrived)) => report.incomplete_warning(bulletin, arrived))
     + arrivals.holes().map(report.missing_warning)
+    + shared_numbers(parts, arrivals).map(report.shared_warning)
     + unlisted_runs(parts, arrivals).map(report.unlisted_warning)
 }
 

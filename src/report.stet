@@ -14,6 +14,10 @@ fn title(kind: Kind, sequence: Sequence) -> Text {
 
 pub fn missing_warning(sequence: Sequence) -> Text { "bulletin {sequence} is missing" }
 
+pub fn shared_warning(sequence: Sequence) -> Text {
+  "more than one bulletin is numbered {sequence}"
+}
+
 pub fn unlisted_warning(unlisted: Unlisted) -> Text {
   "{unlisted.run} isn't in {title(:full, unlisted.sequence)}"
 }

@@ -142,6 +142,15 @@ pub spec fn is_missing(parts: [Part], sequence: Int) -> Bool {
     and every received in parts { received.header.sequence != sequence }
 }
 
+// Two or more bulletins carry this number.
+pub spec fn is_shared(parts: [Part], sequence: Int) -> Bool {
+  any a in parts {
+    any b in parts {
+      a.header.sequence == sequence and b.header.sequence == sequence and a.header != b.header
+    }
+  }
+}
+
 // The ending is true of a run whose open row cites the number `cited`.
 spec fn is_called_for(parts: [Part], ending: Ending, run: Str, cited: Int) -> Bool {
   match ending.lack {

@@ -51,6 +51,10 @@ cmp pruned parts
 cat older expired older | prune > pruned
 cat older expired | cmp pruned -
 
+# A number that two large bulletins share is warned of once.
+cat expired closures older | status > board 2> err
+[ "$(cat err)" = "piste: more than one bulletin is numbered 2" ]
+
 # All on one line, with nothing between them.
 tr -d '\n' < parts | status > board 2> err
 [ "$(count open) $(count closed) $(count unknown)" = "150000 50000 0" ]
