@@ -27,6 +27,16 @@ once 420 has arrived whole it hides 43, 44 and so on, closures too, with no warn
 has expired. The way out is to send the right bulletin again, numbered above the mistake, as 421, and
 to count on from there.
 
+The program can't catch these slips either:
+
+- **Only one sender may give out numbers.** If two bulletins share one and either is wholly lost, no
+  reader can tell.
+- **Numbers carry on between seasons.** If the patrol starts again at 1, last season's bulletins hide
+  the new ones. Every reader then needs an empty inbox, which `prune` won't give them.
+- Lists that are joined without a line break make one wrong name. `closed Bowl` and `closed Ridge`
+  become a closure of `bowlclosed-ridge`, and neither run is closed.
+- A forgotten `--update` sends a full bulletin, which makes the unlisted runs unknown.
+
 ## Receiving
 
 Give `status` all that has arrived. Here Bunny Hill is closed until noon. After that it's unknown,
@@ -182,7 +192,8 @@ for a run if it hasn't expired, and no newer, complete bulletin has replaced its
 - **Lost closures.** If any part arrives of a bulletin that closes a run, only a newer bulletin can
   show the run open with no ending. This assumes that the bulletin's parts don't contradict that
   closure. If a whole bulletin is lost, and one or more updates arrive above it but no full bulletin,
-  only a newer one can show any run open with no ending.
+  only a newer one can show any run open with no ending. This assumes that nothing else arrived under
+  the lost number, so it doesn't cover two bulletins that share one.
 - **Warnings.** Each incomplete bulletin, each missing number and each number that two bulletins carry
   is picked for one warning, unless a higher full bulletin is complete. No others are. The parts found
   missing are just those that haven't arrived. The names picked are just those that a later update has
@@ -200,7 +211,8 @@ which puts their answers into words.
 They also take the patrol's names and numbers as typed. So a run that the patrol closed can still be
 shown open with no ending if:
 
-- all of the bulletin that closes it was lost, and no update shows the hole
+- all of the bulletin that closes it was lost, and no update shows the hole, or another bulletin
+  arrived under its number
 - its closure was pruned, and a later part contradicts the full bulletin that had replaced it
 - its closure is numbered below a complete bulletin that opens it
 - its closure is misspelled, and so closes another run
