@@ -604,7 +604,6 @@ pub proof fn superseded_parts_are_ignored(parts: [Part], others: [Part], now: Mo
   } by {
     if a.status != :unknown(:superseded) {
       is_right_from_last_full(a, parts, others, now)
-      prove any b in rows(others, now) { a.run == b.run }
       prove every b in rows(others, now) {
         if a.run == b.run { look_alike(a, b) }
       } by {

@@ -60,6 +60,8 @@ pub proof fn pruning_changes_no_row(
 
   what_went_stays_superseded(early, typed, late, unpruned, pruned)
   newest_full_survives(pruned, unpruned)
+
+  // No row is lost, and none is made up.
   board.superseded_parts_are_ignored(unpruned, pruned, now)
   board.superseded_parts_are_ignored(pruned, unpruned, now)
 }

@@ -36,7 +36,7 @@ proof fn one_full_is_newest(parts: [Part], floor: Sequence) {
 // The newest complete full bulletin has lost nothing, so it supersedes as much as before.
 proof fn newest_full_survives(fewer: [Part], parts: [Part]) {
   require lacks_only_superseded(fewer, parts)
-  claim agree_from_last_full(fewer, parts) and agree_from_last_full(parts, fewer)
+  claim agree_from_last_full(fewer, parts)
 
   prove every bulletin: Header {
     newer_full_arrived_whole(parts, bulletin.sequence)
