@@ -1,24 +1,27 @@
 // Runs the real main on a simulated machine. Each command's tests are in commands/.
+// Every helper, here and there, takes a time as an hour of 2027-01-06, in UTC.
 import server/scenarios { CommandResult, run_command, start_command }
 import ./commands/bulletins { encode_morning, morning_runs }
+import ./model { time_at }
 
 pub fn with_tool(scene: fn()) {
   scenarios.run(main, autostart: false, files: [("runs.txt", morning_runs)], scene)
 }
 
-pub fn encoded(sequence: Int, until: Str, runs: Str) -> Text {
-  run_command("encode --sequence {sequence} --expires 2027-01-06T{until}:00Z", input: runs).stdout
+pub fn encoded(sequence: Int, until: Int, runs: Str) -> Text {
+  run_command("encode --sequence {sequence} --expires {time_at(until)}", input: runs).stdout
 }
 
-pub fn status_at(hour: Str, input: [u8]) -> CommandResult {
-  run_command("status --at 2027-01-06T{hour}:00Z", input)
+pub fn status_at(hour: Int, input: [u8]) -> CommandResult {
+  run_command("status --at {time_at(hour)}", input)
 }
 
-pub fn prune_at(hour: Str, input: [u8]) -> CommandResult {
-  run_command("prune --at 2027-01-06T{hour}:00Z", input)
+pub fn prune_at(hour: Int, input: [u8]) -> CommandResult {
+  run_command("prune --at {time_at(hour)}", input)
 }
 
-pub fn printed(rows: Str) -> CommandResult { CommandResult { stdout: "{rows}\n" } }
+// The command succeeded, with these lines on standard output and no message.
+pub fn printed(lines: Str) -> CommandResult { CommandResult { stdout: "{lines}\n" } }
 
 pub fn message_only(exit_code: u8, message: Str) -> CommandResult {
   CommandResult { exit_code, stderr: "piste: {message}\n" }

@@ -1,5 +1,6 @@
 // Bulletins that the tests of several commands use.
 import crc
+import /src/model { time_at }
 
 pub const morning_runs = """
   open Bunny Hill
@@ -50,7 +51,7 @@ pub const short_42 = "PS1 42 1/1 2027-01-06T16:00:00Z edd95be2 -chute +bowl +nor
 pub const bowl_open_42 = "PS1 42 1/1 2027-01-06T16:00:00Z 63008360 -chute +bowl +ridge 32441d05"
 
 // Makes a line from a part's first fields and its entries, as in "PU1 43 1/2" and "-ridge +bowl".
-pub fn line_of(head: Str, until: Str, entries: Str) -> Text {
-  body = "{head} 2027-01-06T{until}:00Z 00c0ffee {entries}"
+pub fn line_of(head: Str, until: Int, entries: Str) -> Text {
+  body = "{head} {time_at(until)} 00c0ffee {entries}"
   "{body} {crc.crc32(0, body).hex(8)}\n"
 }

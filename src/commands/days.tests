@@ -1,8 +1,8 @@
 // Drawn days of bulletins go through `encode` and a bad link, and then to `status` and `prune`.
 import random { Rng }
 import server/scenarios { CommandResult, run_command }
-import /src/main { nothing_pruned, with_tool }
 import /src/link
+import /src/main { nothing_pruned, prune_at, status_at, with_tool }
 import /src/model { Bulletin, Sent, time_at }
 
 // There are few, so that bulletins overlap, and some are long, so that they take several parts.
@@ -66,7 +66,7 @@ fn draw_day(seed: u64, has_updates: Bool) -> Day {
 // Compares all that `status` says with the model.
 fn check_day(seed: u64, has_updates: Bool) -> CommandResult {
   Day { all_sent, input, hour } = draw_day(seed, has_updates)
-  outcome = run_command("status --at {time_at(hour)}", input)
+  outcome = status_at(hour, input)
 
   expected = model.expected(all_sent, input, hour)
   expect outcome.stdout.lines().map(line => line.words().list().join(" ")) == expected.board
@@ -80,7 +80,7 @@ fn check_day(seed: u64, has_updates: Bool) -> CommandResult {
     == expected.warnings.sorted().join("\n")
 
   // The lines in the opposite order give the same board, and the same warnings in the same order.
-  again = run_command("status --at {time_at(hour)}", input.split('\n').list().reversed().join("\n"))
+  again = status_at(hour, input.split('\n').list().reversed().join("\n"))
   expect again.stdout == outcome.stdout
   expect again.stderr.lines().last_items(expected.warnings.size)
     == messages.last_items(expected.warnings.size)
@@ -96,7 +96,7 @@ fn is_news(line: Text) -> Bool {
 // stayed and another went.
 fn check_pruned_day(seed: u64, has_updates: Bool) -> Bool {
   Day { all_sent, input, hour } = draw_day(seed, has_updates)
-  outcome = run_command("prune --at {time_at(hour)}", input)
+  outcome = prune_at(hour, input)
   kept = model.kept_lines(all_sent, input, hour)
   expect outcome.stdout == kept.map(line => "{line}\n").join("")
 
@@ -116,8 +116,7 @@ fn check_pruned_day(seed: u64, has_updates: Bool) -> Bool {
     expect after.warnings == before.warnings
   }
 
-  expect run_command("prune --at {time_at(hour)}", outcome.stdout)
-    == CommandResult { stdout: outcome.stdout }
+  expect prune_at(hour, outcome.stdout) == CommandResult { stdout: outcome.stdout }
 
   arrived = all_sent.flat_map(sent => sent.lines).filter(line => input.contains(line))
   kept.size < arrived.size and any it in 10..=hour { outcome.stdout.contains(time_at(it)) }
@@ -126,7 +125,7 @@ fn check_pruned_day(seed: u64, has_updates: Bool) -> Bool {
 // What `status` says of runs and bulletins. It has single spaces, since a superseded row may widen
 // the columns.
 fn news(input: [u8], hour: Int) -> List<Text> {
-  outcome = run_command("status --at {time_at(hour)}", input)
+  outcome = status_at(hour, input)
   said = outcome.stdout + outcome.stderr
   said.lines().map(line => line.words().list().join(" ")).filter(is_news)
 }
@@ -205,7 +204,7 @@ test "status gives the same news if the inbox is pruned partway through the day"
     var rng = random.new(~seed)
     lines = input.split('\n').list()
     cut = rng.between(0, lines.size)
-    pruned = run_command("prune --at {time_at(rng.between(9, 14))}", lines[..cut].join("\n"))
+    pruned = prune_at(rng.between(9, 14), lines[..cut].join("\n"))
     expect news(concat([pruned.stdout, lines[cut..].join("\n")]), hour) == news(input, hour)
   })
 }

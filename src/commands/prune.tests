@@ -14,7 +14,7 @@ fn as_utf16(ascii: [u8]) -> List<u8> { ascii.flat_map(byte => [byte, 0]) }
 
 // `spare` has expired by noon, and all of it by 16:00.
 fn check_pruned(kept: Str, spare: Str = "") {
-  expect prune_at(each("12:00", "16:00"), "{spare}{kept}") == CommandResult { stdout: kept }
+  expect prune_at(each(12, 16), "{spare}{kept}") == CommandResult { stdout: kept }
 }
 
 test "prune leaves out yesterday's parts, and doesn't change the file" with scenarios {
@@ -30,7 +30,7 @@ test "prune leaves out yesterday's parts, and doesn't change the file" with scen
     expect run_command("prune --at 2027-01-06T10:00:00Z inbox.txt") == printed(short_42)
     expect scenarios.read_file("inbox.txt") == input
     expect run_command("prune --at 2027-01-06T10:00:00Z -", input) == printed(short_42)
-    expect prune_at("16:00", input) == printed(short_42)
+    expect prune_at(16, input) == printed(short_42)
   })
 }
 
@@ -40,7 +40,7 @@ test "prune prints each part once, where it first arrived" with scenarios {
     second = "PS1 42 2/2 2027-01-06T16:00:00Z 156f92c4 +bowl +north-face 777a7791"
     update = north_face_closed_43
     input = "{update}\n{second}\n{stale_half_of_40}\n{update}\n{first}\n{second}\n"
-    expect prune_at("10:00", input) == printed("{update}\n{second}\n{first}")
+    expect prune_at(10, input) == printed("{update}\n{second}\n{first}")
   })
 }
 
@@ -53,7 +53,7 @@ test "prune clears other text and reports it, but exits 0" with scenarios {
       see you at the hut
 
       """
-    expect prune_at("10:00", input) == CommandResult {
+    expect prune_at(10, input) == CommandResult {
       stdout: "{short_42}\n{north_face_closed_43}\n",
       stderr: partly_rejected(1)
         + "piste: line 2 is rejected: its checksum is wrong or missing\n"
@@ -66,7 +66,7 @@ test "prune keeps a superseded part until the instant that it expires" with scen
   with_tool(() => {
     expired = "PS1 40 1/1 2027-01-06T10:00:00Z a721210b -bowl +chute 4a611ccc"
     superseded = "PS1 41 1/1 2027-01-06T10:00:01Z 481c84eb +bowl +chute 90b6016a"
-    expect prune_at("10:00", "{expired}\n{superseded}\n{short_42}\n")
+    expect prune_at(10, "{expired}\n{superseded}\n{short_42}\n")
       == printed("{superseded}\n{short_42}")
   })
 }
@@ -76,21 +76,21 @@ test "prune drops leading zeros, and gives no warning of what's missing" with sc
     padded = "PU1 044 02/2 2027-01-06T16:00:00Z a721210b +chute c37b39e3"
     plain = "PU1 44 2/2 2027-01-06T16:00:00Z a721210b +chute f930c72f"
     input = each("{short_42}\n{padded}\n{plain}\n", "{short_42}\n{padded}\n")
-    expect prune_at("10:00", input) == printed("{short_42}\n{plain}")
+    expect prune_at(10, input) == printed("{short_42}\n{plain}")
   })
 }
 
 test "prune keeps both versions of a part, with their entries as they came" with scenarios {
   with_tool(() => {
-    input = line_of("PS1 42 1/1", "16:00", "+bowl -north--face")
-      + line_of("PS1 42 1/1", "16:00", "-north--face +bowl")
-    expect prune_at("10:00", input) == CommandResult { stdout: input }
+    input = line_of("PS1 42 1/1", 16, "+bowl -north--face")
+      + line_of("PS1 42 1/1", 16, "-north--face +bowl")
+    expect prune_at(10, input) == CommandResult { stdout: input }
   })
 }
 
 test "prune with no parts, no file or no time" with scenarios {
   with_tool(() => {
-    expect prune_at("10:00", "") == CommandResult {}
+    expect prune_at(10, "") == CommandResult {}
     expect run_command("prune --at 2027-01-06T10:00:00Z nowhere.txt")
       == message_only(2, "\"nowhere.txt\": no such file or folder")
     expect run_command("prune", input: morning_1) == message_only(2, "--at is needed (see --help)")
@@ -100,7 +100,7 @@ test "prune with no parts, no file or no time" with scenarios {
 test "prune refuses an inbox that was saved as UTF-16" with scenarios {
   with_tool(() => {
     mark = each("".bytes, [u8(0xff), 0xfe][..])
-    expect prune_at("13:00", concat([mark, as_utf16("{bowl_open_42}\n")])) == CommandResult {
+    expect prune_at(13, concat([mark, as_utf16("{bowl_open_42}\n")])) == CommandResult {
       exit_code: 1,
       stderr: "piste: line 1 is rejected: its checksum is wrong or missing\n"
         + "piste: line 2 is rejected: its checksum is wrong or missing\n"
@@ -116,16 +116,16 @@ test "prune only empties an inbox that's blank" (noise: List<u8>, drawn: DrawnPa
     line = drawn.build().line()
     blanks = "{draw_padding(edit rng)}\n{draw_padding(edit rng)}".into_bytes()
     for input in [blanks, noise, as_utf16(line), concat([blanks, line[1..], blanks])] {
-      outcome = prune_at("13:00", input)
+      outcome = prune_at(13, input)
       if input.utf8() is some(text) and text.is_blank() {
         expect outcome == CommandResult {}
       } else {
-        rejections = status_at("13:00", input).stderr.cut_text("piste: no valid parts").0
+        rejections = status_at(13, input).stderr.cut_text("piste: no valid parts").0
         expect outcome == CommandResult { exit_code: 1, stderr: "{rejections}{nothing_pruned}" }
       }
 
       // One valid part is enough, whenever it expires.
-      saved = prune_at("13:00", concat([input, line]))
+      saved = prune_at(13, concat([input, line]))
       expect saved.exit_code == 0 and saved.stdout == "{line}\n"
     }
   })
@@ -134,22 +134,22 @@ test "prune only empties an inbox that's blank" (noise: List<u8>, drawn: DrawnPa
 test "pruning an expired closure doesn't reopen its run" with scenarios {
   with_tool(() => {
     input = "{full_42}\n{ridge_closed_43}\n"
-    expect prune_at("12:00", input) == CommandResult { stdout: input }
-    expect status_at("12:00", input).stdout.contains("ridge  unknown  update 43 expired")
+    expect prune_at(12, input) == CommandResult { stdout: input }
+    expect status_at(12, input).stdout.contains("ridge  unknown  update 43 expired")
   })
 }
 
 test "prune keeps an expired bulletin that no complete full one is above" with scenarios {
   with_tool(() => {
     expired = each(
-      line_of("PS1 42 1/1", "12:00", each("-ridge", "-chute +ridge")),
-      line_of("PS1 43 1/2", "12:00", "-chute") + line_of("PS1 43 2/2", "12:00", "+gully"),
-      line_of("PU1 43 1/2", "12:00", "-chute") + line_of("PU1 43 2/2", "12:00", "+ridge"),
-      line_of("PU1 43 1/1", "12:00", "-chute +gully -meadow"),
-      line_of("PU1 44 1/1", "12:00", "-chute"),
-      line_of("PU1 43 1/1", "12:00", "-gully") + line_of("PU1 44 1/1", "12:00", "-chute"),
+      line_of("PS1 42 1/1", 12, each("-ridge", "-chute +ridge")),
+      line_of("PS1 43 1/2", 12, "-chute") + line_of("PS1 43 2/2", 12, "+gully"),
+      line_of("PU1 43 1/2", 12, "-chute") + line_of("PU1 43 2/2", 12, "+ridge"),
+      line_of("PU1 43 1/1", 12, "-chute +gully -meadow"),
+      line_of("PU1 44 1/1", 12, "-chute"),
+      line_of("PU1 43 1/1", 12, "-gully") + line_of("PU1 44 1/1", 12, "-chute"),
     )
-    expect prune_at("12:00", "{expired}{full_42}") == printed("{expired}{full_42}")
+    expect prune_at(12, "{expired}{full_42}") == printed("{expired}{full_42}")
   })
 }
 
@@ -157,41 +157,40 @@ test "prune keeps an expired, incomplete bulletin, whatever it has opened" with 
   with_tool(() => {
     head = each("PS1 42 2/2", "PS1 43 2/2", "PU1 43 2/2")
     entries = each("+bowl +glade", "+bowl +glade +ridge")
-    check_pruned(line_of(head, "12:00", entries) + "{full_42}\n")
+    check_pruned(line_of(head, 12, entries) + "{full_42}\n")
   })
 }
 
 test "prune keeps an expired bulletin that only an update is above" with scenarios {
   with_tool(() => {
-    newer = line_of("PU1 44 1/1", "16:00", each("+ridge", "-ridge"))
+    newer = line_of("PU1 44 1/1", 16, each("+ridge", "-ridge"))
     check_pruned("{ridge_closed_43}\n{full_42}\n{newer}")
-    check_pruned(line_of("PU1 44 1/1", "12:00", "-chute") + line_of("PU1 45 1/1", "16:00", "+bowl"))
+    check_pruned(line_of("PU1 44 1/1", 12, "-chute") + line_of("PU1 45 1/1", 16, "+bowl"))
   })
 }
 
 test "prune keeps nothing expired below a complete full bulletin" with scenarios {
   with_tool(() => {
-    check_pruned("{full_42}\n", spare: line_of("PU1 41 1/1", "12:00", "-ridge"))
-    check_pruned("{full_42}\n", spare: line_of("PS1 41 2/2", "12:00", "+bowl"))
+    check_pruned("{full_42}\n", spare: line_of("PU1 41 1/1", 12, "-ridge"))
+    check_pruned("{full_42}\n", spare: line_of("PS1 41 2/2", 12, "+bowl"))
 
-    spare = "{ridge_closed_43}\n" + line_of("PS1 44 1/1", "12:00", "-ridge")
-    newest = line_of("PS1 45 1/1", "12:00", "+ridge")
-    expect prune_at("12:00", "{newest}{spare}{full_42}") == printed("{newest}{full_42}")
-    expect prune_at("16:00", "{newest}{spare}{full_42}") == CommandResult { stdout: newest }
+    spare = "{ridge_closed_43}\n" + line_of("PS1 44 1/1", 12, "-ridge")
+    newest = line_of("PS1 45 1/1", 12, "+ridge")
+    expect prune_at(12, "{newest}{spare}{full_42}") == printed("{newest}{full_42}")
+    expect prune_at(16, "{newest}{spare}{full_42}") == CommandResult { stdout: newest }
   })
 }
 
 test "prune keeps an expired closure for an older bulletin that's still arriving" with scenarios {
   with_tool(() => {
-    (first, last) =
-      (line_of("PS1 42 1/2", "16:00", "-chute"), line_of("PS1 42 2/2", "16:00", "+ridge"))
-    closures = "{ridge_closed_43}\n" + line_of("PU1 41 1/1", "12:00", "-ridge")
+    (first, last) = (line_of("PS1 42 1/2", 16, "-chute"), line_of("PS1 42 2/2", 16, "+ridge"))
+    closures = "{ridge_closed_43}\n" + line_of("PU1 41 1/1", 12, "-ridge")
     check_pruned(closures + first)
-    expect status_at("13:00", prune_at("12:00", first + closures).stdout + last).stdout
+    expect status_at(13, prune_at(12, first + closures).stdout + last).stdout
       .contains("ridge  unknown  update 43 expired")
 
     // With two versions of a part, it's never complete, so even what's below it stays.
-    check_pruned(closures + first + last + line_of("PS1 42 1/2", "16:00", "-gully"))
+    check_pruned(closures + first + last + line_of("PS1 42 1/2", 16, "-gully"))
   })
 }
 
@@ -202,8 +201,8 @@ test "an opening that's sent again after pruning doesn't undo a newer closure" w
       PS1 42 1/1 2027-01-06T16:00:00Z 7465f067 -ridge 207d89d0
       PU1 44 1/1 2027-01-06T12:00:00Z 7465f067 -ridge e2c85e42
       """
-    pruned = prune_at("13:00", "{stale}\n{rest}\n")
-    expect status_at("13:00", pruned.stdout + line_of("PU1 43 1/1", "16:00", "+ridge"))
+    pruned = prune_at(13, "{stale}\n{rest}\n")
+    expect status_at(13, pruned.stdout + line_of("PU1 43 1/1", 16, "+ridge"))
       == printed("ridge  unknown  update 44 expired 2027-01-06T12:00:00Z")
     expect pruned == printed(rest)
   })
@@ -216,8 +215,8 @@ test "pruning an hour ahead loses no live closure" with scenarios {
       PU1 43 1/1 2027-01-06T12:00:00Z a721210b -bowl +chute dba9e1d7
       PU1 44 1/1 2027-01-06T12:00:00Z ed52a1e5 -chute 7cba10cc
       """
-    pruned = prune_at("12:00", input)
-    expect status_at("11:00", pruned.stdout) == printed("""
+    pruned = prune_at(12, input)
+    expect status_at(11, pruned.stdout) == printed("""
       bowl   closed  update 43 expires 2027-01-06T12:00:00Z
       chute  closed  update 44 expires 2027-01-06T12:00:00Z
       ridge  open    bulletin 42 expires 2027-01-06T16:00:00Z
@@ -250,8 +249,8 @@ test "pruning makes no number missing, and brings back no closure" with scenario
       PU1 43 1/1 2027-01-06T12:00:00Z a23c137a +ridge 41978578
       PU1 44 1/1 2027-01-06T16:00:00Z 3f4cd48e -gully b1a2f292
       """
-    pruned = prune_at("13:00", input)
-    expect status_at("13:00", pruned.stdout) == printed("""
+    pruned = prune_at(13, input)
+    expect status_at(13, pruned.stdout) == printed("""
       bowl   open     bulletin 42 expires 2027-01-06T16:00:00Z
       gully  closed   update 44 expires 2027-01-06T16:00:00Z
       ridge  unknown  update 43 expired 2027-01-06T12:00:00Z
@@ -268,8 +267,8 @@ test "pruning neither invents a warning about a name nor loses one" with scenari
       PS1 42 1/1 2027-01-06T12:00:00Z 703edd48 -bowl +meadow 1e7b4220
       PU1 43 1/1 2027-01-06T16:00:00Z 37c661b7 -meadow 1fc7d83b
       """
-    pruned = prune_at("13:00", "{stale}\n{rest}\n")
-    expect status_at("13:00", pruned.stdout + line_of("PU1 44 1/1", "16:00", "-bowel")).stderr
+    pruned = prune_at(13, "{stale}\n{rest}\n")
+    expect status_at(13, pruned.stdout + line_of("PU1 44 1/1", 16, "-bowel")).stderr
       == "piste: bowel isn't in bulletin 42\n"
     expect pruned == printed(rest)
   })
@@ -281,6 +280,6 @@ test "prune keeps every part if no full bulletin is complete" with scenarios {
       PS1 44 2/2 2027-01-06T12:00:00Z 3e167089 +ridge d6ec02ff
       PU1 43 1/1 2027-01-06T12:00:00Z 6dec05dd -north-face 88100331
       """
-    expect prune_at("13:00", input) == printed(input)
+    expect prune_at(13, input) == printed(input)
   })
 }

@@ -14,7 +14,7 @@ const board_of_42 = """
 test "status reads parts that are shuffled, repeated and padded" with scenarios {
   with_tool(() => {
     input = "{morning_2}\n  {morning_1.trim()} \r\n{morning_2.trim()}"
-    expect status_at("09:00", input) == CommandResult { stdout: morning_board }
+    expect status_at(9, input) == CommandResult { stdout: morning_board }
 
     scenarios.write_file("inbox.txt", input)
     expect run_command("status --at 2027-01-06T16:59:59+01:00 inbox.txt").stdout == morning_board
@@ -24,17 +24,17 @@ test "status reads parts that are shuffled, repeated and padded" with scenarios 
 test "a closure counts wherever its file comes, though it starts with a byte-order mark"
     with scenarios {
   with_tool(() => {
-    opening = "\u{feff}" + encoded(1, "16:00", "open ridge")
-    closure = "\u{feff}" + encoded(2, "16:00", "closed ridge")
-    expect status_at("09:00", each(closure + opening, opening + closure))
+    opening = "\u{feff}" + encoded(1, until: 16, runs: "open ridge")
+    closure = "\u{feff}" + encoded(2, until: 16, runs: "closed ridge")
+    expect status_at(9, each(closure + opening, opening + closure))
       == CommandResult { stdout: "ridge  closed  bulletin 2 expires 2027-01-06T16:00:00Z\n" }
   })
 }
 
 test "a closure counts when it's pasted with no-break spaces around it" with scenarios {
   with_tool(() => {
-    closure = encoded(2, "16:00", "closed ridge").replace("\n", "\u{a0}\n\u{a0}\n")
-    expect status_at("09:00", encoded(1, "16:00", "open ridge") + closure)
+    closure = encoded(2, until: 16, runs: "closed ridge").replace("\n", "\u{a0}\n\u{a0}\n")
+    expect status_at(9, encoded(1, until: 16, runs: "open ridge") + closure)
       == CommandResult { stdout: "ridge  closed  bulletin 2 expires 2027-01-06T16:00:00Z\n" }
   })
 }
@@ -43,7 +43,7 @@ test "only blanks are passed over in silence around a part" with scenarios {
   with_tool(() => {
     stray = each("x".bytes, "\u{0}".bytes, "\u{7f}".bytes, "é".bytes, [u8(0xa0)][..])
     (before, after) = each((stray, "".bytes), ("".bytes, stray))
-    outcome = status_at("09:00", concat([before, "\u{a0}", morning_2.trim(), "\u{a0}", after]))
+    outcome = status_at(9, concat([before, "\u{a0}", morning_2.trim(), "\u{a0}", after]))
     expect outcome == CommandResult {
       exit_code: 1,
       stdout: "powder-keg  unknown  bulletin 42 is incomplete\n",
@@ -59,7 +59,7 @@ test "parts that share a line with only white space all count, with no warning" 
       "{all_of_41}\r{second_of_42}\r{first_of_42}\r",
       " {first_of_42}\u{feff}{all_of_41}\u{a0}\t{second_of_42} ",
     )
-    expect status_at("10:00", input) == CommandResult { stdout: board_of_42 }
+    expect status_at(10, input) == CommandResult { stdout: board_of_42 }
   })
 }
 
@@ -71,7 +71,7 @@ test "a part counts among other text, and its line is reported once" with scenar
       concat([[u8(0xff)], first_of_42, [u8(0xc2)], second_of_42, [u8(0xa0)]]),
       concat(["PS1 ".repeat(500), all_of_42, " +ridge".repeat(500)]),
     )
-    expect status_at("10:00", concat([all_of_41, "\r\r\n", line, "\n"]))
+    expect status_at(10, concat([all_of_41, "\r\r\n", line, "\n"]))
       == CommandResult { exit_code: 1, stdout: board_of_42, stderr: partly_rejected(2) }
   })
 }
@@ -79,7 +79,7 @@ test "a part counts among other text, and its line is reported once" with scenar
 test "two damaged copies of a part on one line don't repair each other" with scenarios {
   with_tool(() => {
     line = all_of_42.replace("ridge", "ridgf") + all_of_42.trim_suffix("7")
-    outcome = status_at("10:00", "{all_of_41}\n{line}\n")
+    outcome = status_at(10, "{all_of_41}\n{line}\n")
     expect outcome.exit_code == 1
     expect outcome.stderr == "piste: line 2 is rejected: its checksum is wrong or missing\n"
     expect outcome.stdout.lines() == [
@@ -91,7 +91,7 @@ test "two damaged copies of a part on one line don't repair each other" with sce
 
 test "a part that's cut off leaves its mark on the open rows" with scenarios {
   with_tool(() => {
-    outcome = status_at("10:00", "{all_of_41}\nPS1 42 2/2 2027-01-06T16:00:00{first_of_42}\n")
+    outcome = status_at(10, "{all_of_41}\nPS1 42 2/2 2027-01-06T16:00:00{first_of_42}\n")
     expect outcome.exit_code == 1 and outcome.stderr.starts_with(partly_rejected(2))
     expect outcome.stdout.lines() == [
       "bowl   open    bulletin 41 expires 2027-01-06T16:00:00Z, but bulletin 42 is incomplete",
@@ -102,7 +102,7 @@ test "a part that's cut off leaves its mark on the open rows" with scenarios {
 
 test "a damaged part is reported, and the bulletin then only closes runs" with scenarios {
   with_tool(() => {
-    outcome = status_at("09:00", morning_2.replace("keg", "kog") + morning_1)
+    outcome = status_at(9, morning_2.replace("keg", "kog") + morning_1)
     expect outcome.exit_code == 1
     expect outcome.stderr.lines() == [
       "piste: line 1 is rejected: its checksum is wrong or missing",
@@ -124,14 +124,14 @@ test "a damaged part is reported, and the bulletin then only closes runs" with s
 test "no noise changes the board" (before: List<u8>, between: List<u8>) with scenarios {
   with_tool(() => {
     input = concat([before, "\n", morning_1, "x".repeat(161), between, "\n", morning_2])
-    outcome = status_at("09:00", input)
+    outcome = status_at(9, input)
     expect outcome.exit_code == 1 and outcome.stdout == morning_board
   })
 }
 
 test "status with no parts, no file or no time" with scenarios {
   with_tool(() => {
-    expect status_at("09:00", "") == message_only(0, "no valid parts, so no run's status is known")
+    expect status_at(9, "") == message_only(0, "no valid parts, so no run's status is known")
     expect run_command("status --at 2027-01-06T09:00:00Z x")
       == message_only(2, "\"x\": no such file or folder")
     expect run_command("status", input: morning_1) == message_only(2, "--at is needed (see --help)")

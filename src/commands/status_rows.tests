@@ -8,8 +8,8 @@ import ./bulletins {
 
 test "status says why a run is unknown" with scenarios {
   with_tool(() => {
-    input = encoded(1, "16:00", "open a\nopen b") + encoded(2, "12:00", "open b")
-    expect status_at("12:00", input).stdout.lines() == [
+    input = encoded(1, until: 16, runs: "open a\nopen b") + encoded(2, until: 12, runs: "open b")
+    expect status_at(12, input).stdout.lines() == [
       "a  unknown  bulletin 1 is superseded",
       "b  unknown  bulletin 2 expired 2027-01-06T12:00:00Z",
     ]
@@ -18,10 +18,11 @@ test "status says why a run is unknown" with scenarios {
 
 test "a mistyped high number hides later bulletins, until one is numbered above it" with scenarios {
   with_tool(() => {
-    input = encoded(420, "16:00", "open ridge") + encoded(43, "16:00", "closed ridge")
-    expect status_at("09:00", input)
+    input =
+      encoded(420, until: 16, runs: "open ridge") + encoded(43, until: 16, runs: "closed ridge")
+    expect status_at(9, input)
       == CommandResult { stdout: "ridge  open  bulletin 420 expires 2027-01-06T16:00:00Z\n" }
-    expect status_at("09:00", input + encoded(421, "16:00", "closed ridge"))
+    expect status_at(9, input + encoded(421, until: 16, runs: "closed ridge"))
       == CommandResult { stdout: "ridge  closed  bulletin 421 expires 2027-01-06T16:00:00Z\n" }
   })
 }
@@ -39,10 +40,10 @@ test "a bulletin holds until the instant that it expires" with scenarios {
 
 test "two bulletins sent under one number don't complete each other" with scenarios {
   with_tool(() => {
-    rival = encoded(42, "16:00", morning_runs.replace("Ridge", "Gully")).lines()[1].trim()
-    outcome = status_at("09:00", morning_1 + rival)
+    rival = encoded(42, until: 16, runs: morning_runs.replace("Ridge", "Gully")).lines()[1].trim()
+    outcome = status_at(9, morning_1 + rival)
     expect outcome.exit_code == 0 and outcome.stdout.count(" unknown ") == 7
-    expect status_at("09:00", "{rival}\n{morning_1}") == outcome
+    expect status_at(9, "{rival}\n{morning_1}") == outcome
   })
 }
 
@@ -52,7 +53,7 @@ test "an open row says that a newer bulletin is incomplete, unless that opens it
       PS1 41 1/1 2027-01-06T16:00:00Z a97290bc -chute +ridge +bowl b7e7783b
       PS1 42 2/2 2027-01-06T16:00:00Z 464f355c +bowl e4900114
       """
-    outcome = status_at("10:00", input)
+    outcome = status_at(10, input)
     expect outcome.exit_code == 0
     expect outcome.stderr == "piste: bulletin 42 is incomplete: missing 1 of 2\n"
     expect outcome.stdout.lines() == [
@@ -70,7 +71,7 @@ test "an open row names the highest bulletin yet to open it, even if expired" wi
       PS1 41 1/1 2027-01-06T16:00:00Z 3ceca272 +ridge +bowl +chute e7cfb5a0
       PS1 43 2/2 2027-01-06T16:00:00Z 4e0d0c81 +chute c9b97e5b
       """
-    outcome = status_at("10:00", input)
+    outcome = status_at(10, input)
     expect outcome.exit_code == 0
     expect outcome.stdout.lines() == [
       "bowl   open  bulletin 41 expires 2027-01-06T16:00:00Z, but bulletin 43 is incomplete",
@@ -87,7 +88,7 @@ test "an open row names an incomplete bulletin of its own number, but no lower" 
       {all_of_41}
       PS1 41 2/2 2027-01-06T16:00:00Z f4646355 +bowl b83f98f4
       """
-    outcome = status_at("10:00", input)
+    outcome = status_at(10, input)
     expect outcome.exit_code == 0
     expect outcome.stdout.lines() == [
       "bowl   open  bulletin 41 expires 2027-01-06T16:00:00Z",
@@ -98,7 +99,7 @@ test "an open row names an incomplete bulletin of its own number, but no lower" 
 
 test "an update closes one run, and leaves the others as they were" with scenarios {
   with_tool(() => {
-    expect status_at("10:00", "{full_42}\n{ridge_closed_43}\n") == printed("""
+    expect status_at(10, "{full_42}\n{ridge_closed_43}\n") == printed("""
       bowl   open    bulletin 42 expires 2027-01-06T16:00:00Z
       chute  closed  bulletin 42 expires 2027-01-06T16:00:00Z
       glade  open    bulletin 42 expires 2027-01-06T16:00:00Z
@@ -111,7 +112,7 @@ test "an update closes one run, and leaves the others as they were" with scenari
 test "an update reopens runs that a bulletin or an update closed" with scenarios {
   with_tool(() => {
     reopening = "PU1 44 1/1 2027-01-06T16:00:00Z e7c78212 +chute +ridge 59e1b55c"
-    expect status_at("10:00", "{reopening}\n{ridge_closed_43}\n{full_42}\n") == printed("""
+    expect status_at(10, "{reopening}\n{ridge_closed_43}\n{full_42}\n") == printed("""
       bowl   open    bulletin 42 expires 2027-01-06T16:00:00Z
       chute  open    update 44 expires 2027-01-06T16:00:00Z
       glade  open    bulletin 42 expires 2027-01-06T16:00:00Z
@@ -124,7 +125,7 @@ test "an update reopens runs that a bulletin or an update closed" with scenarios
 test "the older word on a run doesn't come back when its update expires" with scenarios {
   with_tool(() => {
     update = "PU1 43 1/1 2027-01-06T12:00:00Z 587bbde9 -ridge +chute +glade 180d45cf"
-    expect status_at("12:00", "{full_42}\n{update}\n") == printed("""
+    expect status_at(12, "{full_42}\n{update}\n") == printed("""
       bowl   open     bulletin 42 expires 2027-01-06T16:00:00Z
       chute  unknown  update 43 expired 2027-01-06T12:00:00Z
       glade  unknown  update 43 expired 2027-01-06T12:00:00Z
@@ -142,7 +143,7 @@ test "a complete full bulletin supersedes the updates below it" with scenarios {
       {meadow_opened_45}
       PS1 50 1/1 2027-01-06T16:00:00Z a275a02b -chute +bowl +glade +ridge 17be3c73
       """
-    expect status_at("10:00", input) == printed("""
+    expect status_at(10, input) == printed("""
       bowl    open     bulletin 50 expires 2027-01-06T16:00:00Z
       chute   closed   bulletin 50 expires 2027-01-06T16:00:00Z
       glade   open     bulletin 50 expires 2027-01-06T16:00:00Z
@@ -162,7 +163,7 @@ test "an update and a full bulletin with one header don't complete each other" w
       {second}
       PU1 43 1/1 2027-01-06T16:00:00Z a02195cc -glade -ridge abf55530
       """
-    outcome = status_at("10:00", input)
+    outcome = status_at(10, input)
     expect outcome.exit_code == 0
     expect outcome.stderr.lines() == [
       "piste: update 43 is incomplete: missing 1 of 2",
@@ -182,7 +183,7 @@ test "an update and a full bulletin with one header don't complete each other" w
 test "an update that's lost altogether leaves its mark on the older open rows" with scenarios {
   with_tool(() => {
     update = "PU1 44 1/1 2027-01-06T16:00:00Z 3b0b42f8 +chute f6461c96"
-    outcome = status_at("10:00", "{full_42}\n{update}\n")
+    outcome = status_at(10, "{full_42}\n{update}\n")
     expect outcome.exit_code == 0 and outcome.stderr == "piste: bulletin 43 is missing\n"
     expect outcome.stdout.lines() == [
       "bowl   open    bulletin 42 expires 2027-01-06T16:00:00Z, but bulletin 43 is missing",
@@ -197,7 +198,7 @@ test "an update that's lost altogether leaves its mark on the older open rows" w
 test "a row has one ending, though one update is missing and another incomplete" with scenarios {
   with_tool(() => {
     half = "PU1 44 1/2 2027-01-06T16:00:00Z 59c2226f -ridge +chute +glade 9c66d13d"
-    outcome = status_at("10:00", "{full_42}\n{half}\n{meadow_opened_45}\n")
+    outcome = status_at(10, "{full_42}\n{half}\n{meadow_opened_45}\n")
     expect outcome.exit_code == 0
     expect outcome.stderr.lines() == [
       "piste: update 44 is incomplete: missing 2 of 2",
