@@ -33,22 +33,20 @@ pub const morning_board = """
 
   """
 
-// Bulletin 41 opens Ridge and Bowl. Bulletin 42 closes Ridge, and is sent in one part or in two.
-pub const all_of_41 = "PS1 41 1/1 2027-01-06T16:00:00Z 1b59c6b5 +ridge +bowl 0aa507a9"
-pub const all_of_42 = "PS1 42 1/1 2027-01-06T16:00:00Z f4646355 -ridge +bowl a530b7f7"
-pub const first_of_42 = "PS1 42 1/2 2027-01-06T16:00:00Z f4646355 -ridge 2973a79d"
-pub const second_of_42 = "PS1 42 2/2 2027-01-06T16:00:00Z f4646355 +bowl 5b762f56"
+// Full bulletins of one part. Each is named for what sets it apart, and then for its number.
+pub const all_open_41 = "PS1 41 1/1 2027-01-06T16:00:00Z 1b59c6b5 +ridge +bowl 0aa507a9"
 
-// Bulletin 42 closes Chute and Gully, and opens the rest. Updates follow it.
-pub const full_42 =
+pub const five_runs_42 =
   "PS1 42 1/1 2027-01-06T16:00:00Z 8313a1ad -chute -gully +bowl +glade +ridge a9fc3240"
 
+pub const north_face_open_42 =
+  "PS1 42 1/1 2027-01-06T16:00:00Z edd95be2 -chute +bowl +north-face dfda93dd"
+
+pub const chute_bowl_ridge_42 =
+  "PS1 42 1/1 2027-01-06T16:00:00Z 63008360 -chute +bowl +ridge 32441d05"
+
+// An update that closes Ridge until noon.
 pub const ridge_closed_43 = "PU1 43 1/1 2027-01-06T12:00:00Z 7465f067 -ridge 3386cc4a"
-pub const meadow_opened_45 = "PU1 45 1/1 2027-01-06T16:00:00Z 5416548d +meadow 52a7c477"
-
-pub const short_42 = "PS1 42 1/1 2027-01-06T16:00:00Z edd95be2 -chute +bowl +north-face dfda93dd"
-
-pub const bowl_open_42 = "PS1 42 1/1 2027-01-06T16:00:00Z 63008360 -chute +bowl +ridge 32441d05"
 
 // Makes a line from a part's first fields and its entries, as in "PU1 43 1/2" and "-ridge +bowl".
 pub fn line_of(head: Str, until: Int, entries: Str) -> Text {

@@ -5,7 +5,9 @@ import /src/main {
   message_only, nothing_pruned, partly_rejected, printed, prune_at, status_at, with_tool,
 }
 import /src/samples { DrawnPart, draw_padding }
-import ./bulletins { bowl_open_42, full_42, line_of, morning_1, ridge_closed_43, short_42 }
+import ./bulletins {
+  chute_bowl_ridge_42, five_runs_42, line_of, morning_1, north_face_open_42, ridge_closed_43,
+}
 
 const north_face_closed_43 = "PU1 43 1/1 2027-01-06T16:00:00Z 6dec05dd -north-face df7e61e0"
 const stale_half_of_40 = "PS1 40 1/2 2027-01-05T16:00:00Z 73e5085f -bowl +chute dd293a2b"
@@ -17,20 +19,20 @@ fn check_pruned(kept: Str, spare: Str = "") {
   expect prune_at(each(12, 16), "{spare}{kept}") == CommandResult { stdout: kept }
 }
 
-test "prune leaves out yesterday's parts, and doesn't change the file" with scenarios {
+test "prune drops expired parts below a full bulletin, and doesn't change the file" with scenarios {
   with_tool(() => {
     input = """
       {stale_half_of_40}
       PS1 40 2/2 2027-01-05T16:00:00Z 73e5085f +meadow +north-face a76ffedd
       PU1 41 1/1 2027-01-05T16:00:00Z 37c661b7 -meadow 933e32ea
-      {short_42}
+      {north_face_open_42}
 
       """
     scenarios.write_file("inbox.txt", input)
-    expect run_command("prune --at 2027-01-06T10:00:00Z inbox.txt") == printed(short_42)
+    expect run_command("prune --at 2027-01-06T10:00:00Z inbox.txt") == printed(north_face_open_42)
     expect scenarios.read_file("inbox.txt") == input
-    expect run_command("prune --at 2027-01-06T10:00:00Z -", input) == printed(short_42)
-    expect prune_at(16, input) == printed(short_42)
+    expect run_command("prune --at 2027-01-06T10:00:00Z -", input) == printed(north_face_open_42)
+    expect prune_at(16, input) == printed(north_face_open_42)
   })
 }
 
@@ -47,14 +49,14 @@ test "prune prints each part once, where it first arrived" with scenarios {
 test "prune clears other text and reports it, but exits 0" with scenarios {
   with_tool(() => {
     input = """
-      09:12 Patrol: {short_42}{north_face_closed_43}
+      09:12 Patrol: {north_face_open_42}{north_face_closed_43}
       {north_face_closed_43.replace("north", "nort")}
 
       see you at the hut
 
       """
     expect prune_at(10, input) == CommandResult {
-      stdout: "{short_42}\n{north_face_closed_43}\n",
+      stdout: "{north_face_open_42}\n{north_face_closed_43}\n",
       stderr: partly_rejected(1)
         + "piste: line 2 is rejected: its checksum is wrong or missing\n"
         + "piste: line 4 is rejected: its checksum is wrong or missing\n",
@@ -62,12 +64,12 @@ test "prune clears other text and reports it, but exits 0" with scenarios {
   })
 }
 
-test "prune keeps a superseded part until the instant that it expires" with scenarios {
+test "prune keeps a part below a full bulletin until the instant that it expires" with scenarios {
   with_tool(() => {
     expired = "PS1 40 1/1 2027-01-06T10:00:00Z a721210b -bowl +chute 4a611ccc"
     superseded = "PS1 41 1/1 2027-01-06T10:00:01Z 481c84eb +bowl +chute 90b6016a"
-    expect prune_at(10, "{expired}\n{superseded}\n{short_42}\n")
-      == printed("{superseded}\n{short_42}")
+    expect prune_at(10, "{expired}\n{superseded}\n{north_face_open_42}\n")
+      == printed("{superseded}\n{north_face_open_42}")
   })
 }
 
@@ -75,8 +77,8 @@ test "prune drops leading zeros, and gives no warning of what's missing" with sc
   with_tool(() => {
     padded = "PU1 044 02/2 2027-01-06T16:00:00Z a721210b +chute c37b39e3"
     plain = "PU1 44 2/2 2027-01-06T16:00:00Z a721210b +chute f930c72f"
-    input = each("{short_42}\n{padded}\n{plain}\n", "{short_42}\n{padded}\n")
-    expect prune_at(10, input) == printed("{short_42}\n{plain}")
+    input = each("{north_face_open_42}\n{padded}\n{plain}\n", "{north_face_open_42}\n{padded}\n")
+    expect prune_at(10, input) == printed("{north_face_open_42}\n{plain}")
   })
 }
 
@@ -100,7 +102,7 @@ test "prune with no parts, no file or no time" with scenarios {
 test "prune refuses an inbox that was saved as UTF-16" with scenarios {
   with_tool(() => {
     mark = each("".bytes, [u8(0xff), 0xfe][..])
-    expect prune_at(13, concat([mark, as_utf16("{bowl_open_42}\n")])) == CommandResult {
+    expect prune_at(13, concat([mark, as_utf16("{chute_bowl_ridge_42}\n")])) == CommandResult {
       exit_code: 1,
       stderr: "piste: line 1 is rejected: its checksum is wrong or missing\n"
         + "piste: line 2 is rejected: its checksum is wrong or missing\n"
@@ -133,7 +135,7 @@ test "prune only empties an inbox that's blank" (noise: List<u8>, drawn: DrawnPa
 
 test "pruning an expired closure doesn't reopen its run" with scenarios {
   with_tool(() => {
-    input = "{full_42}\n{ridge_closed_43}\n"
+    input = "{five_runs_42}\n{ridge_closed_43}\n"
     expect prune_at(12, input) == CommandResult { stdout: input }
     expect status_at(12, input).stdout.contains("ridge  unknown  update 43 expired")
   })
@@ -149,39 +151,39 @@ test "prune keeps an expired bulletin that no complete full one is above" with s
       line_of("PU1 44 1/1", 12, "-chute"),
       line_of("PU1 43 1/1", 12, "-gully") + line_of("PU1 44 1/1", 12, "-chute"),
     )
-    expect prune_at(12, "{expired}{full_42}") == printed("{expired}{full_42}")
+    expect prune_at(12, "{expired}{five_runs_42}") == printed("{expired}{five_runs_42}")
   })
 }
 
-test "prune keeps an expired, incomplete bulletin, whatever it has opened" with scenarios {
+test "prune keeps an expired, incomplete bulletin that isn't below the full one" with scenarios {
   with_tool(() => {
     head = each("PS1 42 2/2", "PS1 43 2/2", "PU1 43 2/2")
     entries = each("+bowl +glade", "+bowl +glade +ridge")
-    check_pruned(line_of(head, 12, entries) + "{full_42}\n")
+    check_pruned(line_of(head, 12, entries) + "{five_runs_42}\n")
   })
 }
 
 test "prune keeps an expired bulletin that only an update is above" with scenarios {
   with_tool(() => {
     newer = line_of("PU1 44 1/1", 16, each("+ridge", "-ridge"))
-    check_pruned("{ridge_closed_43}\n{full_42}\n{newer}")
+    check_pruned("{ridge_closed_43}\n{five_runs_42}\n{newer}")
     check_pruned(line_of("PU1 44 1/1", 12, "-chute") + line_of("PU1 45 1/1", 16, "+bowl"))
   })
 }
 
 test "prune keeps nothing expired below a complete full bulletin" with scenarios {
   with_tool(() => {
-    check_pruned("{full_42}\n", spare: line_of("PU1 41 1/1", 12, "-ridge"))
-    check_pruned("{full_42}\n", spare: line_of("PS1 41 2/2", 12, "+bowl"))
+    check_pruned("{five_runs_42}\n", spare: line_of("PU1 41 1/1", 12, "-ridge"))
+    check_pruned("{five_runs_42}\n", spare: line_of("PS1 41 2/2", 12, "+bowl"))
 
     spare = "{ridge_closed_43}\n" + line_of("PS1 44 1/1", 12, "-ridge")
     newest = line_of("PS1 45 1/1", 12, "+ridge")
-    expect prune_at(12, "{newest}{spare}{full_42}") == printed("{newest}{full_42}")
-    expect prune_at(16, "{newest}{spare}{full_42}") == CommandResult { stdout: newest }
+    expect prune_at(12, "{newest}{spare}{five_runs_42}") == printed("{newest}{five_runs_42}")
+    expect prune_at(16, "{newest}{spare}{five_runs_42}") == CommandResult { stdout: newest }
   })
 }
 
-test "prune keeps an expired closure for an older bulletin that's still arriving" with scenarios {
+test "prune keeps expired parts above and below an incomplete full bulletin" with scenarios {
   with_tool(() => {
     (first, last) = (line_of("PS1 42 1/2", 16, "-chute"), line_of("PS1 42 2/2", 16, "+ridge"))
     closures = "{ridge_closed_43}\n" + line_of("PU1 41 1/1", 12, "-ridge")
@@ -189,7 +191,7 @@ test "prune keeps an expired closure for an older bulletin that's still arriving
     expect status_at(13, prune_at(12, first + closures).stdout + last).stdout
       .contains("ridge  unknown  update 43 expired")
 
-    // With two versions of a part, it's never complete, so even what's below it stays.
+    // Two versions of a part keep it incomplete too.
     check_pruned(closures + first + last + line_of("PS1 42 1/2", 16, "-gully"))
   })
 }
@@ -211,7 +213,7 @@ test "an opening that's sent again after pruning doesn't undo a newer closure" w
 test "pruning an hour ahead loses no live closure" with scenarios {
   with_tool(() => {
     input = """
-      {bowl_open_42}
+      {chute_bowl_ridge_42}
       PU1 43 1/1 2027-01-06T12:00:00Z a721210b -bowl +chute dba9e1d7
       PU1 44 1/1 2027-01-06T12:00:00Z ed52a1e5 -chute 7cba10cc
       """
@@ -233,12 +235,12 @@ test "pruning a year ahead keeps the last full bulletin, and all that's as high"
       {above}
       PS1 40 1/1 2027-01-06T16:00:00Z 481c84eb +bowl +chute a560c2a1
       PU1 41 1/1 2027-01-06T16:00:00Z ed52a1e5 -chute 5df01306
-      {bowl_open_42}
-      {bowl_open_42}
+      {chute_bowl_ridge_42}
+      {chute_bowl_ridge_42}
       {level}
       """
     expect run_command("prune --at 2028-01-06T13:00:00Z", input)
-      == printed("{above}\n{bowl_open_42}\n{level}")
+      == printed("{above}\n{chute_bowl_ridge_42}\n{level}")
   })
 }
 

@@ -1,11 +1,14 @@
 // Which parts `status` finds in its input, and what it says of the rest.
 import server/scenarios { CommandResult, run_command }
 import /src/main { encoded, message_only, partly_rejected, status_at, with_tool }
-import ./bulletins {
-  all_of_41, all_of_42, first_of_42, morning_1, morning_2, morning_board, second_of_42,
-}
+import ./bulletins { all_open_41, morning_1, morning_2, morning_board }
 
-const board_of_42 = """
+// A full bulletin that closes Ridge, sent in one part or in two.
+const ridge_closed_42 = "PS1 42 1/1 2027-01-06T16:00:00Z f4646355 -ridge +bowl a530b7f7"
+const ridge_half_of_42 = "PS1 42 1/2 2027-01-06T16:00:00Z f4646355 -ridge 2973a79d"
+const bowl_half_of_42 = "PS1 42 2/2 2027-01-06T16:00:00Z f4646355 +bowl 5b762f56"
+
+const ridge_closed_board = """
   bowl   open    bulletin 42 expires 2027-01-06T16:00:00Z
   ridge  closed  bulletin 42 expires 2027-01-06T16:00:00Z
 
@@ -55,31 +58,31 @@ test "only blanks are passed over in silence around a part" with scenarios {
 test "parts that share a line with only white space all count, with no warning" with scenarios {
   with_tool(() => {
     input = each(
-      "{all_of_41}\n{all_of_42}{all_of_42}",
-      "{all_of_41}\r{second_of_42}\r{first_of_42}\r",
-      " {first_of_42}\u{feff}{all_of_41}\u{a0}\t{second_of_42} ",
+      "{all_open_41}\n{ridge_closed_42}{ridge_closed_42}",
+      "{all_open_41}\r{bowl_half_of_42}\r{ridge_half_of_42}\r",
+      " {ridge_half_of_42}\u{feff}{all_open_41}\u{a0}\t{bowl_half_of_42} ",
     )
-    expect status_at(10, input) == CommandResult { stdout: board_of_42 }
+    expect status_at(10, input) == CommandResult { stdout: ridge_closed_board }
   })
 }
 
 test "a part counts among other text, and its line is reported once" with scenarios {
   with_tool(() => {
     line = each(
-      concat(["09:12 Patrol: {all_of_42}0 sent from my phone"]),
-      concat(["PS1 42 2/2 2027-01-06T16:00:00", all_of_42]),
-      concat([[u8(0xff)], first_of_42, [u8(0xc2)], second_of_42, [u8(0xa0)]]),
-      concat(["PS1 ".repeat(500), all_of_42, " +ridge".repeat(500)]),
+      concat(["09:12 Patrol: {ridge_closed_42}0 sent from my phone"]),
+      concat(["PS1 42 2/2 2027-01-06T16:00:00", ridge_closed_42]),
+      concat([[u8(0xff)], ridge_half_of_42, [u8(0xc2)], bowl_half_of_42, [u8(0xa0)]]),
+      concat(["PS1 ".repeat(500), ridge_closed_42, " +ridge".repeat(500)]),
     )
-    expect status_at(10, concat([all_of_41, "\r\r\n", line, "\n"]))
-      == CommandResult { exit_code: 1, stdout: board_of_42, stderr: partly_rejected(2) }
+    expect status_at(10, concat([all_open_41, "\r\r\n", line, "\n"]))
+      == CommandResult { exit_code: 1, stdout: ridge_closed_board, stderr: partly_rejected(2) }
   })
 }
 
 test "two damaged copies of a part on one line don't repair each other" with scenarios {
   with_tool(() => {
-    line = all_of_42.replace("ridge", "ridgf") + all_of_42.trim_suffix("7")
-    outcome = status_at(10, "{all_of_41}\n{line}\n")
+    line = ridge_closed_42.replace("ridge", "ridgf") + ridge_closed_42.trim_suffix("7")
+    outcome = status_at(10, "{all_open_41}\n{line}\n")
     expect outcome.exit_code == 1
     expect outcome.stderr == "piste: line 2 is rejected: its checksum is wrong or missing\n"
     expect outcome.stdout.lines() == [
@@ -91,7 +94,7 @@ test "two damaged copies of a part on one line don't repair each other" with sce
 
 test "a part that's cut off leaves its mark on the open rows" with scenarios {
   with_tool(() => {
-    outcome = status_at(10, "{all_of_41}\nPS1 42 2/2 2027-01-06T16:00:00{first_of_42}\n")
+    outcome = status_at(10, "{all_open_41}\nPS1 42 2/2 2027-01-06T16:00:00{ridge_half_of_42}\n")
     expect outcome.exit_code == 1 and outcome.stderr.starts_with(partly_rejected(2))
     expect outcome.stdout.lines() == [
       "bowl   open    bulletin 41 expires 2027-01-06T16:00:00Z, but bulletin 42 is incomplete",

@@ -2,9 +2,10 @@
 import server/scenarios { CommandResult, run_command }
 import /src/main { encoded, printed, status_at, with_tool }
 import ./bulletins {
-  all_of_41, full_42, meadow_opened_45, morning_1, morning_2, morning_board, morning_runs,
-  ridge_closed_43,
+  all_open_41, five_runs_42, morning_1, morning_2, morning_board, morning_runs, ridge_closed_43,
 }
+
+const meadow_opened_45 = "PU1 45 1/1 2027-01-06T16:00:00Z 5416548d +meadow 52a7c477"
 
 test "status says why a run is unknown" with scenarios {
   with_tool(() => {
@@ -85,7 +86,7 @@ test "an open row names an incomplete bulletin of its own number, but no lower" 
   with_tool(() => {
     input = """
       PS1 40 2/2 2027-01-06T16:00:00Z 3e167089 +ridge 569f85db
-      {all_of_41}
+      {all_open_41}
       PS1 41 2/2 2027-01-06T16:00:00Z f4646355 +bowl b83f98f4
       """
     outcome = status_at(10, input)
@@ -99,7 +100,7 @@ test "an open row names an incomplete bulletin of its own number, but no lower" 
 
 test "an update closes one run, and leaves the others as they were" with scenarios {
   with_tool(() => {
-    expect status_at(10, "{full_42}\n{ridge_closed_43}\n") == printed("""
+    expect status_at(10, "{five_runs_42}\n{ridge_closed_43}\n") == printed("""
       bowl   open    bulletin 42 expires 2027-01-06T16:00:00Z
       chute  closed  bulletin 42 expires 2027-01-06T16:00:00Z
       glade  open    bulletin 42 expires 2027-01-06T16:00:00Z
@@ -112,7 +113,7 @@ test "an update closes one run, and leaves the others as they were" with scenari
 test "an update reopens runs that a bulletin or an update closed" with scenarios {
   with_tool(() => {
     reopening = "PU1 44 1/1 2027-01-06T16:00:00Z e7c78212 +chute +ridge 59e1b55c"
-    expect status_at(10, "{reopening}\n{ridge_closed_43}\n{full_42}\n") == printed("""
+    expect status_at(10, "{reopening}\n{ridge_closed_43}\n{five_runs_42}\n") == printed("""
       bowl   open    bulletin 42 expires 2027-01-06T16:00:00Z
       chute  open    update 44 expires 2027-01-06T16:00:00Z
       glade  open    bulletin 42 expires 2027-01-06T16:00:00Z
@@ -125,7 +126,7 @@ test "an update reopens runs that a bulletin or an update closed" with scenarios
 test "the older word on a run doesn't come back when its update expires" with scenarios {
   with_tool(() => {
     update = "PU1 43 1/1 2027-01-06T12:00:00Z 587bbde9 -ridge +chute +glade 180d45cf"
-    expect status_at(12, "{full_42}\n{update}\n") == printed("""
+    expect status_at(12, "{five_runs_42}\n{update}\n") == printed("""
       bowl   open     bulletin 42 expires 2027-01-06T16:00:00Z
       chute  unknown  update 43 expired 2027-01-06T12:00:00Z
       glade  unknown  update 43 expired 2027-01-06T12:00:00Z
@@ -138,7 +139,7 @@ test "the older word on a run doesn't come back when its update expires" with sc
 test "a complete full bulletin supersedes the updates below it" with scenarios {
   with_tool(() => {
     input = """
-      {full_42}
+      {five_runs_42}
       PU1 43 1/1 2027-01-06T16:00:00Z 10a8624e -gully -ridge 1da62cd0
       {meadow_opened_45}
       PS1 50 1/1 2027-01-06T16:00:00Z a275a02b -chute +bowl +glade +ridge 17be3c73
@@ -158,7 +159,7 @@ test "an update and a full bulletin with one header don't complete each other" w
   with_tool(() => {
     second = "PU1 43 2/2 2027-01-06T16:00:00Z a16ae0e8 +gully bc0413ce"
     input = """
-      {full_42}
+      {five_runs_42}
       {second} PS1 43 1/2 2027-01-06T16:00:00Z a16ae0e8 -ridge +chute cc42d2e1
       {second}
       PU1 43 1/1 2027-01-06T16:00:00Z a02195cc -glade -ridge abf55530
@@ -183,7 +184,7 @@ test "an update and a full bulletin with one header don't complete each other" w
 test "an update that's lost altogether leaves its mark on the older open rows" with scenarios {
   with_tool(() => {
     update = "PU1 44 1/1 2027-01-06T16:00:00Z 3b0b42f8 +chute f6461c96"
-    outcome = status_at(10, "{full_42}\n{update}\n")
+    outcome = status_at(10, "{five_runs_42}\n{update}\n")
     expect outcome.exit_code == 0 and outcome.stderr == "piste: bulletin 43 is missing\n"
     expect outcome.stdout.lines() == [
       "bowl   open    bulletin 42 expires 2027-01-06T16:00:00Z, but bulletin 43 is missing",
@@ -198,7 +199,7 @@ test "an update that's lost altogether leaves its mark on the older open rows" w
 test "a row has one ending, though one update is missing and another incomplete" with scenarios {
   with_tool(() => {
     half = "PU1 44 1/2 2027-01-06T16:00:00Z 59c2226f -ridge +chute +glade 9c66d13d"
-    outcome = status_at(10, "{full_42}\n{half}\n{meadow_opened_45}\n")
+    outcome = status_at(10, "{five_runs_42}\n{half}\n{meadow_opened_45}\n")
     expect outcome.exit_code == 0
     expect outcome.stderr.lines() == [
       "piste: update 44 is incomplete: missing 2 of 2",

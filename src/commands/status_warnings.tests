@@ -2,7 +2,7 @@
 import server/scenarios { CommandResult }
 import /src/main { encoded, prune_at, status_at, with_tool }
 import /src/wire { Part }
-import ./bulletins { bowl_open_42, line_of, morning_1, morning_2, short_42 }
+import ./bulletins { chute_bowl_ridge_42, line_of, morning_1, morning_2, north_face_open_42 }
 
 test "status says which parts to ask for again" with scenarios {
   with_tool(() => {
@@ -30,7 +30,7 @@ test "two versions of one part don't hide that another is missing" with scenario
 test "status warns of a number that's used twice, and the rows stay as they were" with scenarios {
   with_tool(() => {
     shortened = "PS1 42 1/1 2027-01-06T12:00:00Z 63008360 -chute +bowl +ridge 5c174bba"
-    outcome = status_at(13, "{bowl_open_42}\n{shortened}\n")
+    outcome = status_at(13, "{chute_bowl_ridge_42}\n{shortened}\n")
     expect outcome.exit_code == 0
     expect outcome.stderr == "piste: more than one bulletin is numbered 42\n"
     expect outcome.stdout.lines() == [
@@ -48,7 +48,7 @@ test "any field of the header makes a second bulletin, but a repeat doesn't" wit
       (line_of("PU1 42 1/1", 16, "+bowl"), 1),
       (line_of("PS1 42 1/2", 16, "+bowl"), 1),
       (line_of("PS1 42 1/1", 9, "+bowl"), 1),
-      ("{bowl_open_42}\n", 1),
+      ("{chute_bowl_ridge_42}\n", 1),
       (first, 0),
       (line_of("PS1 042 01/01", 16, "+bowl"), 0),
       (line_of("PS1 42 1/1", 16, "-bowl"), 0),
@@ -82,7 +82,7 @@ test "each shared number is warned of once, lowest first, between holes and name
 test "status warns of a misspelled update, and the rows stay as they were" with scenarios {
   with_tool(() => {
     update = "PU1 43 1/1 2027-01-06T16:00:00Z ac844858 -northface cb538827"
-    outcome = status_at(10, "{short_42}\n{update}\n")
+    outcome = status_at(10, "{north_face_open_42}\n{update}\n")
     expect outcome.exit_code == 0 and outcome.stderr == "piste: northface isn't in bulletin 42\n"
     expect outcome.stdout.lines() == [
       "bowl        open    bulletin 42 expires 2027-01-06T16:00:00Z",
