@@ -57,26 +57,27 @@ test "only a higher full bulletin stops either kind from being awaited" {
   expect Arrivals.of(partial + full).awaited().is_empty()
 }
 
-fn update(sequence: Sequence, numbers: [Positive]) -> List<Part> {
+fn update_parts(sequence: Sequence, numbers: [Positive]) -> List<Part> {
   numbered(Header { ..header, sequence, kind: :update }, numbers)
 }
 
 test "the number below an update is missing, once, and nothing below 0 is" {
   most = Int.max_value()
-  expect Arrivals.of(update(most, [2]) + update(9, [1, 2]) + update(1, [1])).holes()
+  expect Arrivals.of(update_parts(most, [2]) + update_parts(9, [1, 2]) + update_parts(1, [1]))
+      .holes()
     == [0, 8, most - 1]
-  expect Arrivals.of(update(0, [1])).holes() == []
+  expect Arrivals.of(update_parts(0, [1])).holes() == []
   expect Arrivals.of(numbered(header, [1])).holes() == []
 }
 
 test "one part of either kind keeps its number from being missing" {
   below = numbered(Header { ..header, sequence: 0, kind: each(:full, :update) }, [2])
-  expect Arrivals.of(below + update(1, [1, 2])).holes() == []
+  expect Arrivals.of(below + update_parts(1, [1, 2])).holes() == []
 }
 
 test "only a higher, complete, full bulletin makes good a missing number" {
-  expect Arrivals.of(update(7, [1]) + numbered(header, [1, 2])).holes() == []
-  expect Arrivals.of(update(7, [1]) + numbered(header, [1])).holes() == [6]
-  expect Arrivals.of(update(7, [1]) + update(8, [1, 2])).holes() == [6]
-  expect Arrivals.of(update(9, [1]) + numbered(header, [1, 2])).holes() == [8]
+  expect Arrivals.of(update_parts(7, [1]) + numbered(header, [1, 2])).holes() == []
+  expect Arrivals.of(update_parts(7, [1]) + numbered(header, [1])).holes() == [6]
+  expect Arrivals.of(update_parts(7, [1]) + update_parts(8, [1, 2])).holes() == [6]
+  expect Arrivals.of(update_parts(9, [1]) + numbered(header, [1, 2])).holes() == [8]
 }

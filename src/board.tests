@@ -1,7 +1,6 @@
 import random
+import ./samples { hour }
 import ./wire { Positive, Sequence }
-
-fn hour(count: Int) -> Moment { Moment.from_seconds(count * 3600) }
 
 // Makes a part from entries written as on the wire, such as "-a +b".
 fn piece(
@@ -25,7 +24,7 @@ fn half(sequence: Sequence, until: Int, says: Str) -> Part { piece(sequence, 1, 
 
 fn Part.as_update(self) -> Part { Part { ..self, header: Header { ..@header, kind: :update } } }
 
-fn update(sequence: Sequence, until: Int, says: Str) -> Part {
+fn whole_update(sequence: Sequence, until: Int, says: Str) -> Part {
   whole(sequence, until, says).as_update()
 }
 
@@ -124,7 +123,7 @@ test "only an open row awaits a bulletin" {
 }
 
 test "a complete update replaces the older word on just the runs that it names" {
-  parts = [whole(1, until: 16, says: "+a -b +c -d"), update(2, until: 12, says: "-a +b")]
+  parts = [whole(1, until: 16, says: "+a -b +c -d"), whole_update(2, until: 12, says: "-a +b")]
   expect shown(parts, at: 9) == "a closed u2, b open u2, c open 1, d closed 1"
   expect shown(parts, at: 12) == "a expired u2, b expired u2, c open 1, d closed 1"
 }
@@ -139,37 +138,40 @@ test "one part of an update closes a run, but opening takes them all" {
 test "an older closure outlasts an update's only if that update is incomplete" {
   older = whole(1, until: 16, says: "-a")
   expect shown([older, half_update(2, until: 12, says: "-a")], at: 13) == "a closed 1"
-  expect shown([older, update(2, until: 12, says: "-a")], at: 13) == "a expired u2"
+  expect shown([older, whole_update(2, until: 12, says: "-a")], at: 13) == "a expired u2"
 }
 
 test "updates count without a full bulletin, until a higher one is complete" {
-  parts = [update(0, until: 16, says: "-a -b"), update(1, until: 16, says: "+a +c")]
+  parts = [whole_update(0, until: 16, says: "-a -b"), whole_update(1, until: 16, says: "+a +c")]
   expect shown(parts, at: 9) == "a open u1, b closed u0, c open u1"
   expect shown(parts + [whole(5, until: 16, says: "+b")], at: 9)
     == "a superseded u1, b open 5, c superseded u1"
 }
 
 test "an update can't open a run that's closed under the same number" {
-  parts = [half(1, until: 12, says: "-a"), update(1, until: 16, says: "+a")]
+  parts = [half(1, until: 12, says: "-a"), whole_update(1, until: 16, says: "+a")]
   expect shown(parts, at: 9) == "a closed 1"
   expect shown(parts, at: 12) == "a expired 1"
 }
 
 test "a full bulletin is cited before an update only if all else is equal" {
   full = whole(1, until: 12, says: "-a +b")
-  tied = update(1, until: 12, says: "-a +b")
+  tied = whole_update(1, until: 12, says: "-a +b")
   parts = each([full, tied], [tied, full])
   expect shown(parts, at: 9) == "a closed 1, b open 1"
   expect shown(parts, at: 12) == "a expired 1, b expired 1"
-  expect shown([full, update(1, until: 13, says: "-a +b")], at: 9) == "a closed u1, b open u1"
-  expect shown([full, update(1, until: 11, says: "-b")], at: 12) == "a expired 1, b expired u1"
+  expect shown([full, whole_update(1, until: 13, says: "-a +b")], at: 9) == "a closed u1, b open u1"
+  expect shown([full, whole_update(1, until: 11, says: "-b")], at: 12)
+    == "a expired 1, b expired u1"
 }
 
 test "an incomplete update gives an ending to the rows that don't cite a higher number" {
   parts = [whole(1, until: 16, says: "+a +b +c"), half_update(2, until: 8, says: "+b")]
   expect shown(parts, at: 9) == "a open 1 but u2, b open 1, c open 1 but u2"
-  expect shown(parts + [update(2, until: 16, says: "+a"), update(3, until: 16, says: "+c")], at: 9)
-    == "a open u2 but u2, b open 1, c open u3"
+  expect shown(
+    parts + [whole_update(2, until: 16, says: "+a"), whole_update(3, until: 16, says: "+c")],
+    at: 9,
+  ) == "a open u2 but u2, b open 1, c open u3"
 }
 
 test "an ending names a full bulletin before an update of the same number" {
@@ -180,22 +182,22 @@ test "an ending names a full bulletin before an update of the same number" {
 }
 
 test "a missing number gives an ending to just the open rows that cite a lower one" {
-  parts = [whole(1, until: 16, says: "+a -b"), update(3, until: 12, says: "+c")]
+  parts = [whole(1, until: 16, says: "+a -b"), whole_update(3, until: 12, says: "+c")]
   expect shown(parts, at: 9) == "a open 1 but no 2, b closed 1, c open u3"
   expect shown(parts, at: 12) == "a open 1 but no 2, b closed 1, c expired u3"
   expect shown(parts, at: 16) == "a expired 1, b expired 1, c expired u3"
-  expect shown(parts + [update(2, until: 16, says: "-b")], at: 9)
+  expect shown(parts + [whole_update(2, until: 16, says: "-b")], at: 9)
     == "a open 1, b closed u2, c open u3"
 }
 
 test "an ending names the highest of the incomplete and the missing" {
   parts = [
     whole(1, until: 16, says: "+a"),
-    update(3, until: 16, says: "+b"),
+    whole_update(3, until: 16, says: "+b"),
     half(4, until: 16, says: "+b"),
   ]
   expect shown(parts, at: 9) == "a open 1 but 4, b open u3"
-  expect shown(parts + [update(9, until: 16, says: "-c")], at: 9)
+  expect shown(parts + [whole_update(9, until: 16, says: "-c")], at: 9)
     == "a open 1 but no 8, b open u3 but no 8, c closed u9"
 }
 

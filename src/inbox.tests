@@ -1,7 +1,5 @@
-import ./samples { DrawnPart }
 import ./runs { Entry }
-
-const sample = "PS1 42 2/3 2027-01-06T16:00:00Z 00c0ffee -north-face +bunny-hill 61605f01"
+import ./samples { DrawnPart, sample }
 
 fn received_from(line: [u8]) -> (Verdict, List<Part>) {
   var received = Inbox.new()

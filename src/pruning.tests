@@ -1,11 +1,11 @@
 import random { Rng }
 import ./report
 import ./runs { Entry }
+import ./samples { hour }
 
-fn hour(n: Int) -> Moment { Moment.from_seconds(n * 3600) }
-
-// There are few numbers and runs, so that bulletins clash. The tag tells them apart.
-fn draw_bulletin(edit rng: Rng, tag: u32) -> List<Part> {
+// Returns one bulletin's parts. There are few numbers and runs, so that bulletins clash. The tag
+// tells them apart.
+fn draw_parts(edit rng: Rng, tag: u32) -> List<Part> {
   names = rng.sample(["a", "b", "c"], rng.between(1, 3))
   header = Header {
     sequence: rng.between(0, 6),
@@ -42,7 +42,7 @@ test "pruning at any time changes no row or warning, whatever arrives later" (se
   for _ in 0..50 {
     var inbox = List<Part>(), late = List<Part>()
     for tag in 0..rng.between(1, 6) {
-      for sent in draw_bulletin(edit rng, u32(tag)) {
+      for sent in draw_parts(edit rng, u32(tag)) {
         if rng.chance(0.75) { inbox.push(sent) }
         if rng.chance(0.5) { late.push(sent) }
 

@@ -1,9 +1,15 @@
-// Values for tests to draw. Random text is rarely a valid name, so names are built from letters.
+// Values that the tests of several modules use or draw.
 import random { Rng }
 import time
 import ./runs { Entry, State }
 import ./wire { Header, Kind, Part, Positive, Sequence }
 
+// This checksum was worked out with zlib.
+pub const sample = "PS1 42 2/3 2027-01-06T16:00:00Z 00c0ffee -north-face +bunny-hill 61605f01"
+
+pub fn hour(count: Int) -> Moment { Moment.from_seconds(count * 3600) }
+
+// Random text is rarely a valid name, so names are built from letters.
 const alphabet = "a-0bcdefghijklmnopqrstuvwxy123456789z"
 
 pub type Letter = Int where 0 <= it < alphabet.size

@@ -1,7 +1,4 @@
-import ./samples { DrawnPart, Seconds }
-
-// This checksum was worked out with zlib.
-const sample = "PS1 42 2/3 2027-01-06T16:00:00Z 00c0ffee -north-face +bunny-hill 61605f01"
+import ./samples { DrawnPart, Seconds, sample }
 
 fn sample_part() -> Part {
   expires = time.parse("2027-01-06T16:00:00Z") else panic("a valid time")

@@ -63,13 +63,15 @@ fn draw_day(seed: u64, has_updates: Bool) -> Day {
   Day { all_sent, input, hour: rng.between(9, 12) }
 }
 
+fn single_spaced(text: Str) -> Text { text.words().list().join(" ") }
+
 // Compares all that `status` says with the model.
 fn check_day(seed: u64, has_updates: Bool) -> CommandResult {
   Day { all_sent, input, hour } = draw_day(seed, has_updates)
   outcome = status_at(hour, input)
 
   expected = model.expected(all_sent, input, hour)
-  expect outcome.stdout.lines().map(line => line.words().list().join(" ")) == expected.board
+  expect outcome.stdout.lines().map(single_spaced) == expected.board
   expect outcome.exit_code == if expected.rejections.is_empty() { 0 } else { 1 }
 
   messages = outcome.stderr.lines()
@@ -127,7 +129,7 @@ fn check_pruned_day(seed: u64, has_updates: Bool) -> Bool {
 fn news(input: [u8], hour: Int) -> List<Text> {
   outcome = status_at(hour, input)
   said = outcome.stdout + outcome.stderr
-  said.lines().map(line => line.words().list().join(" ")).filter(is_news)
+  said.lines().map(single_spaced).filter(is_news)
 }
 
 test "status agrees with a model, whatever the link does" (seed: u64) with scenarios {
@@ -163,7 +165,7 @@ test "the drawn days with updates reach all that can be said of one" with scenar
     var said = ""
     for seed in 0..60 {
       outcome = check_day(u64(seed), has_updates: true)
-      said += (outcome.stdout + outcome.stderr).words().list().join(" ")
+      said += single_spaced(outcome.stdout + outcome.stderr)
     }
 
     for words in ["open update", "closed update", "unknown update", "but update", "piste: update"] {
