@@ -22,6 +22,21 @@ test "encode --update prints parts that begin PU1" with scenarios {
   })
 }
 
+test "encode takes any case, spacing and time zone, and fills each part in turn" with scenarios {
+  with_tool(() => {
+    scenarios.write_file(
+      "runs.txt",
+      "open Bunny Hill\r\nCLOSED\tNorth  - Face\r\n\r\nopen Upper Timberline Traverse\n"
+        + "open Lower Timberline Traverse\n  closed Chute 2 \nopen The Long Way Home\nOpen Ridge",
+    )
+    outcome = run_command("encode --sequence 42 --expires 2027-01-06T09:00:00-07:00 runs.txt")
+    expect outcome == printed("""
+      PS1 42 1/2 2027-01-06T16:00:00Z ce41b7e4 -north-face -chute-2 +bunny-hill +upper-timberline-traverse +lower-timberline-traverse +the-long-way-home f137752b
+      PS1 42 2/2 2027-01-06T16:00:00Z ce41b7e4 +ridge db9eed07
+      """)
+  })
+}
+
 test "encode reads lists that were joined, each with its byte-order mark" with scenarios {
   with_tool(() => {
     joined = "\u{feff}" + morning_runs.replace("closed Devils", "\u{feff}closed Devils")
@@ -41,7 +56,10 @@ test "encode prints no parts for a bulletin with a mistake" with scenarios {
     )
     expect run_command(command, input: "open a\nclosed A\n")
       == message_only(1, "line 2: this run is already listed")
-    expect run_command(command, input: "\n") == message_only(1, "the bulletin lists no runs")
+    expect run_command(command, input: "closed North Face\n\nclosed north-face\n")
+      == message_only(1, "line 3: this run is already listed")
+    expect run_command(command, input: each("\n", "\n  \n"))
+      == message_only(1, "the bulletin lists no runs")
     expect run_command("{command} x") == message_only(2, "\"x\": no such file or folder")
   })
 }
@@ -58,5 +76,12 @@ test "encode refuses options that a part can't carry" with scenarios {
     )
     outcome = run_command("{each("encode", "encode --update")} {options} runs.txt")
     expect outcome.exit_code == 2 and outcome.stdout == ""
+  })
+}
+
+test "encode says that an expiry with no time zone isn't a time" with scenarios {
+  with_tool(() => {
+    expect run_command("encode --sequence 42 --expires 2027-01-06T16:00:00", input: "open Bowl\n")
+      == message_only(2, "--expires has to be a time, such as 2027-06-04T08:00:00Z (see --help)")
   })
 }

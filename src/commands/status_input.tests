@@ -134,7 +134,9 @@ test "no noise changes the board" (before: List<u8>, between: List<u8>) with sce
 
 test "status with no parts, no file or no time" with scenarios {
   with_tool(() => {
-    expect status_at(9, "") == message_only(0, "no valid parts, so no run's status is known")
+    nothing_known = message_only(0, "no valid parts, so no run's status is known")
+    expect status_at(9, "") == nothing_known
+    expect run_command("status --at 2027-01-06T10:00:00Z -", input: "\n") == nothing_known
     expect run_command("status --at 2027-01-06T09:00:00Z x")
       == message_only(2, "\"x\": no such file or folder")
     expect run_command("status", input: morning_1) == message_only(2, "--at is needed (see --help)")

@@ -2,7 +2,8 @@
 import server/scenarios { CommandResult, run_command }
 import /src/main { encoded, printed, status_at, with_tool }
 import ./bulletins {
-  all_open_41, five_runs_42, morning_1, morning_2, morning_board, morning_runs, ridge_closed_43,
+  all_open_41, chute_bowl_ridge_42, five_runs_42, morning_1, morning_2, morning_board, morning_runs,
+  ridge_closed_43,
 }
 
 const meadow_opened_45 = "PU1 45 1/1 2027-01-06T16:00:00Z 5416548d +meadow 52a7c477"
@@ -45,6 +46,23 @@ test "two bulletins sent under one number don't complete each other" with scenar
     outcome = status_at(9, morning_1 + rival)
     expect outcome.exit_code == 0 and outcome.stdout.count(" unknown ") == 7
     expect status_at(9, "{rival}\n{morning_1}") == outcome
+  })
+}
+
+test "two versions of a part both close runs, and open none" with scenarios {
+  with_tool(() => {
+    input = """
+      PS1 42 1/1 2027-01-06T16:00:00Z 3d51739a -chute +bowl 3045b55c
+      PS1 42 1/1 2027-01-06T16:00:00Z 3d51739a -gully +bowl 5d8fe488
+      """
+    outcome = status_at(10, input)
+    expect outcome.exit_code == 0
+    expect outcome.stderr == "piste: bulletin 42 is incomplete: two versions of one part differ\n"
+    expect outcome.stdout.lines() == [
+      "bowl   unknown  bulletin 42 is incomplete",
+      "chute  closed   bulletin 42 expires 2027-01-06T16:00:00Z",
+      "gully  closed   bulletin 42 expires 2027-01-06T16:00:00Z",
+    ]
   })
 }
 
@@ -132,6 +150,17 @@ test "the older word on a run doesn't come back when its update expires" with sc
       glade  unknown  update 43 expired 2027-01-06T12:00:00Z
       gully  closed   bulletin 42 expires 2027-01-06T16:00:00Z
       ridge  unknown  update 43 expired 2027-01-06T12:00:00Z
+      """)
+  })
+}
+
+test "an update's closure outlasts the full bulletin below it" with scenarios {
+  with_tool(() => {
+    input = "{chute_bowl_ridge_42}\nPU1 43 1/1 2027-01-06T16:00:01Z 7465f067 -ridge b5d2e4f4\n"
+    expect run_command("status --at 2027-01-06T17:00:00+01:00", input) == printed("""
+      bowl   unknown  bulletin 42 expired 2027-01-06T16:00:00Z
+      chute  unknown  bulletin 42 expired 2027-01-06T16:00:00Z
+      ridge  closed   update 43 expires 2027-01-06T16:00:01Z
       """)
   })
 }

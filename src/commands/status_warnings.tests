@@ -131,6 +131,22 @@ test "only the complete full bulletins with the highest number list a run" with 
   })
 }
 
+test "a full bulletin numbered 0 is one that names are checked against" with scenarios {
+  with_tool(() => {
+    input = """
+      PS1 0 1/1 2027-01-06T16:00:00Z 3d51739a -chute +bowl 997257e9
+      PU1 1 1/1 2027-01-06T16:00:00Z 6464ff36 -bowel 241e588c
+      """
+    outcome = status_at(10, input)
+    expect outcome.exit_code == 0 and outcome.stderr == "piste: bowel isn't in bulletin 0\n"
+    expect outcome.stdout.lines() == [
+      "bowel  closed  update 1 expires 2027-01-06T16:00:00Z",
+      "bowl   open    bulletin 0 expires 2027-01-06T16:00:00Z",
+      "chute  closed  bulletin 0 expires 2027-01-06T16:00:00Z",
+    ]
+  })
+}
+
 test "no name is warned of without a complete full bulletin" with scenarios {
   with_tool(() => {
     update = line_of("PU1 1 1/1", 16, "-ridge")
