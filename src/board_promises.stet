@@ -136,7 +136,7 @@ pub proof fn order_is_ignored(parts: [Part], jumbled: [Part], now: Moment) {
 }
 
 // Each row of `shown` is among the others too, unless it says that it's superseded.
-pub spec fn are_among(shown: [Row], others: [Row]) -> Bool {
+pub spec fn are_among_unless_superseded(shown: [Row], others: [Row]) -> Bool {
   every a in shown {
     a.status == :unknown(:superseded) or any b in others { look_alike(a, b) }
   }
@@ -145,7 +145,7 @@ pub spec fn are_among(shown: [Row], others: [Row]) -> Bool {
 // What's below a complete full bulletin shows only in rows that say that it's superseded.
 pub proof fn superseded_parts_are_ignored(parts: [Part], others: [Part], now: Moment) {
   require rules.agree_from_last_full(parts, others)
-  claim are_among(rows(parts, now), rows(others, now))
+  claim are_among_unless_superseded(rows(parts, now), rows(others, now))
 
   prove every a in rows(parts, now) {
     a.status == :unknown(:superseded) or any b in rows(others, now) { look_alike(a, b) }

@@ -2,7 +2,7 @@
 part proofs/pruning
 
 import ./assembly { Arrivals, covers, shared_numbers }
-import ./board { are_among, is_expired }
+import ./board { are_among_unless_superseded, is_expired }
 import ./misspelling { Unlisted, unlisted_runs }
 import ./rules { agree_from_last_full, arrived_whole, newer_full_arrived_whole }
 import ./wire { Header, Part, Positive, Sequence }
@@ -44,8 +44,9 @@ spec fn full_ones_stay_whole(early: [Part], inbox: [Part]) -> Bool {
   }
 }
 
-// Whatever time is typed and whatever arrives later, the board is the same at any time.
-pub proof fn pruning_changes_no_row(
+// Whatever time is typed and whatever arrives later, the board is the same at any time, but for the
+// rows that say that they're superseded.
+pub proof fn pruning_changes_only_superseded_rows(
   early: [Part],
   typed: Moment,
   late: [Part],
@@ -55,18 +56,18 @@ pub proof fn pruning_changes_no_row(
 ) {
   require is_joined(unpruned, early, late), is_joined(pruned, kept_parts(early, typed), late)
   require full_ones_stay_whole(early, unpruned)
-  claim are_among(board.rows(unpruned, now), board.rows(pruned, now))
-  claim are_among(board.rows(pruned, now), board.rows(unpruned, now))
+  claim are_among_unless_superseded(board.rows(unpruned, now), board.rows(pruned, now))
+  claim are_among_unless_superseded(board.rows(pruned, now), board.rows(unpruned, now))
 
   what_went_stays_superseded(early, typed, late, unpruned, pruned)
   newest_full_survives(pruned, unpruned)
 
-  // No row is lost, and none is made up.
+  // No other row is lost, and none is made up.
   board.superseded_parts_are_ignored(unpruned, pruned, now)
   board.superseded_parts_are_ignored(pruned, unpruned, now)
 }
 
-// Nor is any warning lost or made up.
+// No warning is lost or made up.
 pub proof fn pruning_changes_no_warning(
   early: [Part],
   typed: Moment,

@@ -37,7 +37,7 @@ fn warnings(parts: [Part]) -> List<Text> {
     + unlisted_runs(parts, arrivals).map(report.unlisted_warning)
 }
 
-test "pruning at any time changes no row or warning, whatever arrives later" (seed: u64) {
+test "pruning changes no warning and only superseded rows, whatever arrives later" (seed: u64) {
   var rng = random.new(seed)
   for _ in 0..50 {
     var inbox = List<Part>(), late = List<Part>()
