@@ -12,6 +12,16 @@ spec fn lists(mentions: [Mention], bulletin: Header, entry: Entry) -> Bool {
   }
 }
 
+// The mentions are all that the parts say about this run, and nothing else.
+spec fn are_own_mentions(mentions: [Mention], run: Str, parts: [Part]) -> Bool {
+  (every mention in mentions { mention.run == run and comes_from(mention, parts) })
+    and every received in parts {
+      every entry in received.entries {
+        entry.run != run or lists(mentions, received.header, entry)
+      }
+    }
+}
+
 spec fn is_cutoff(cutoff: Sequence, mentions: [Mention], arrivals: Arrivals) -> Bool {
   cutoff >= arrivals.cutoff
     and (cutoff == arrivals.cutoff or any mention in mentions {
@@ -113,11 +123,7 @@ proof fn judged_by_own_mentions(
   }
 
   require is_cutoff(cutoff, mentions, arrivals)
-  require every mention in mentions { mention.run == run and comes_from(mention, parts) }
-  require every received in parts {
-    every entry in received.entries { entry.run != run or lists(mentions, received.header, entry) }
-  }
-
+  require are_own_mentions(mentions, run, parts)
   claim every sequence: Sequence {
     (sequence < cutoff) == is_superseded_for(parts, sequence, run)
   }
@@ -151,13 +157,7 @@ proof fn ended_by_own_mentions(
         and not newer_full_arrived_whole(parts, bulletin.sequence))
   }
 
-  require every mention in mentions { mention.run == row.run and comes_from(mention, parts) }
-  require every received in parts {
-    every entry in received.entries {
-      entry.run != row.run or lists(mentions, received.header, entry)
-    }
-  }
-
+  require are_own_mentions(mentions, row.run, parts)
   require is_newest_silent(silent, awaited, mentions)
   require last_hole is not some(hole) or rules.is_missing(parts, hole)
   require every sequence: Sequence {
