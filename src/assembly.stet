@@ -1,7 +1,7 @@
 // Gathers the parts of each bulletin, to tell which bulletins have arrived whole.
 import ./rules {
-  arrived_partly, arrived_whole, has_part, is_missing, is_shared, newer_full_arrived_whole,
-  parts_agree,
+  arrived_partly, arrived_whole, has_part, is_last_full, is_missing, is_shared,
+  newer_full_arrived_whole, parts_agree,
 }
 import ./runs { Entry }
 import ./wire { Header, Part, Positive, Sequence }
@@ -158,9 +158,8 @@ pub type Arrivals {
   incomplete: Map<Header, Assembly>,
   missing: Set<Sequence>,
 
-  // The number of the newest complete full bulletin, or 0. All below it is superseded, for every
-  // run.
-  pub readonly cutoff: Sequence,
+  // The highest number of a complete full bulletin, expired or not.
+  pub readonly last_full: Sequence?,
 }
 
 // The assembly holds just what has arrived of this bulletin.
@@ -178,7 +177,11 @@ pub fn Arrivals.of(parts: [Part]) -> Arrivals {
   }
 
   claim every sequence: Sequence {
-    (sequence < result.cutoff) == newer_full_arrived_whole(parts, sequence)
+    (result.last_full == some(sequence)) == is_last_full(parts, sequence)
+  }
+
+  claim every sequence: Sequence {
+    result.is_below_last_full(sequence) == newer_full_arrived_whole(parts, sequence)
   }
 
   claim every bulletin: Header {
@@ -215,18 +218,23 @@ pub fn Arrivals.of(parts: [Part]) -> Arrivals {
   }
 
   full = complete.keys().filter(header => header.kind == :full)
-  cutoff = full.map(header => header.sequence).max() else 0
+  last_full = full.map(header => header.sequence).max()
   prove every bulletin in complete { has_part(parts, bulletin, 1) }
-  prove every bulletin in complete { bulletin.kind == :update or bulletin.sequence <= cutoff }
-  prove cutoff == 0
-    or any bulletin in complete { bulletin.kind == :full and bulletin.sequence == cutoff }
+  prove every bulletin in complete {
+    bulletin.kind == :update or (last_full is some(last) and bulletin.sequence <= last)
+  }
 
-  Arrivals { complete, incomplete, missing: missing_numbers(parts), cutoff }
+  prove last_full is not some(last)
+    or any bulletin in complete { bulletin.kind == :full and bulletin.sequence == last }
+
+  Arrivals { complete, incomplete, missing: missing_numbers(parts), last_full }
 }
 
 pub fn Arrivals.is_complete(self, bulletin: Header) -> Bool { @complete.has(bulletin) }
 
-pub fn Arrivals.is_superseded(self, bulletin: Header) -> Bool { bulletin.sequence < @cutoff }
+pub fn Arrivals.is_below_last_full(self, sequence: Sequence) -> Bool {
+  @last_full is some(last) and sequence < last
+}
 
 // Under one number, the updates come before the full bulletins.
 pub spec fn is_in_order(a: Header, b: Header) -> Bool {
@@ -239,18 +247,18 @@ pub fn Arrivals.awaited(self) -> List<(Header, Assembly)> {
   claim every pair in result {
     @incomplete.has(pair.0)
       and identical(pair.1, @incomplete[pair.0])
-      and not @is_superseded(pair.0)
+      and not @is_below_last_full(pair.0.sequence)
   }
 
   claim every header, _ in @incomplete {
-    @is_superseded(header) or any pair in result { pair.0 == header }
+    @is_below_last_full(header.sequence) or any pair in result { pair.0 == header }
   }
 
   claim result.all_distinct(pair => pair.0)
   claim every at in 1..result.size { is_in_order(result[at - 1].0, result[at].0) }
 
   @incomplete
-    .filter((header, _) => not @is_superseded(header))
+    .filter((header, _) => not @is_below_last_full(header.sequence))
     .into_list()
     .sorted_by(
       ((header, _)) => (
@@ -263,21 +271,21 @@ pub fn Arrivals.awaited(self) -> List<(Header, Assembly)> {
     )
 }
 
-// Returns the missing numbers that no full bulletin has made good, lowest first.
+// Returns the missing numbers, from the last full bulletin up.
 pub fn Arrivals.holes(self) -> List<Sequence> {
   claim every sequence: Sequence {
-    result.has(sequence) == (@missing.has(sequence) and sequence >= @cutoff)
+    result.has(sequence) == (@missing.has(sequence) and not @is_below_last_full(sequence))
   }
 
   claim every at in 1..result.size { result[at - 1] < result[at] }
 
-  @missing.keys().filter(sequence => sequence >= @cutoff).sorted()
+  @missing.keys().filter(sequence => not @is_below_last_full(sequence)).sorted()
 }
 
-// Returns the numbers that more than one bulletin carries, lowest first, unless they're superseded.
+// Returns the numbers that more than one bulletin carries, from the last full bulletin up.
 pub fn shared_numbers(parts: [Part], arrivals: Arrivals) -> List<Sequence> {
   proved require every sequence: Sequence {
-    (sequence < arrivals.cutoff) == newer_full_arrived_whole(parts, sequence)
+    arrivals.is_below_last_full(sequence) == newer_full_arrived_whole(parts, sequence)
   }
 
   claim every sequence: Sequence {
@@ -303,7 +311,7 @@ pub fn shared_numbers(parts: [Part], arrivals: Arrivals) -> List<Sequence> {
     if first_seen.get_or_insert(header.sequence, header) != header { numbers.add(header.sequence) }
   }
 
-  numbers.keys().filter(sequence => sequence >= arrivals.cutoff).sorted()
+  numbers.keys().filter(sequence => not arrivals.is_below_last_full(sequence)).sorted()
 }
 
 // The receiver is told of every missing number, unless a higher full bulletin is complete, and of

@@ -96,7 +96,7 @@ fn all_mentions(parts: [Part]) -> List<Mention> {
 fn cutoff_for(mentions: [Mention], arrivals: Arrivals) -> Sequence {
   claim is_cutoff(result, mentions, arrivals)
 
-  var cutoff = arrivals.cutoff
+  var cutoff = arrivals.last_full else 0  // No number is below 0.
   for Mention { bulletin, .. } in mentions {
     if bulletin.sequence > cutoff and arrivals.is_complete(bulletin) { cutoff = bulletin.sequence }
   }

@@ -143,7 +143,7 @@ pub spec fn are_among_unless_superseded(shown: [Row], others: [Row]) -> Bool {
 }
 
 // What's below a complete full bulletin shows only in rows that say that it's superseded.
-pub proof fn superseded_parts_are_ignored(parts: [Part], others: [Part], now: Moment) {
+pub proof fn parts_below_last_full_are_ignored(parts: [Part], others: [Part], now: Moment) {
   require rules.agree_from_last_full(parts, others)
   claim are_among_unless_superseded(rows(parts, now), rows(others, now))
 

@@ -4,21 +4,6 @@ import ./rules { arrived_whole, is_last_full, is_unlisted, is_whole_full, names 
 import ./runs { RunName }
 import ./wire { Header, Part, Sequence }
 
-// Returns the highest number of a complete full bulletin, expired or not.
-fn last_full(parts: [Part], arrivals: Arrivals) -> Sequence? {
-  proved require every bulletin: Header {
-    arrivals.is_complete(bulletin) == arrived_whole(parts, bulletin)
-  }
-
-  claim every sequence: Sequence { (result == some(sequence)) == is_last_full(parts, sequence) }
-
-  parts
-    .filter_map(Part { header, .. } => {
-      if header.kind == :full and arrivals.is_complete(header) { header.sequence } else { none }
-    })
-    .max()
-}
-
 // A run that an update names, and that the full bulletin with this number doesn't list.
 pub data Unlisted { run: RunName, sequence: Sequence }
 
@@ -28,13 +13,17 @@ pub fn unlisted_runs(parts: [Part], arrivals: Arrivals) -> List<Unlisted> {
     arrivals.is_complete(bulletin) == arrived_whole(parts, bulletin)
   }
 
+  proved require every sequence: Sequence {
+    (arrivals.last_full == some(sequence)) == is_last_full(parts, sequence)
+  }
+
   claim every it: Unlisted {
     result.has(it) == (is_last_full(parts, it.sequence) and is_unlisted(parts, it.run, it.sequence))
   }
 
   claim every at in 1..result.size { result[at - 1].run < result[at].run }
 
-  sequence = last_full(parts, arrivals) else return []
+  sequence = arrivals.last_full else return []
   var unlisted = Set<RunName>()
   for at, Part { header, entries, .. } in parts {
     invariant every run: RunName {

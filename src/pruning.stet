@@ -15,7 +15,9 @@ pub fn kept_parts(parts: [Part], now: Moment) -> List<Part> {
   })
 
   arrivals = Arrivals.of(parts)
-  parts.filter(it => not (is_expired(it.header, now) and arrivals.is_superseded(it.header)))
+  parts.filter(
+    it => not (is_expired(it.header, now) and arrivals.is_below_last_full(it.header.sequence))
+  )
 }
 
 // Whatever the rules say, these must never happen to a reader who prunes.
@@ -59,12 +61,12 @@ pub proof fn pruning_changes_only_superseded_rows(
   claim are_among_unless_superseded(board.rows(unpruned, now), board.rows(pruned, now))
   claim are_among_unless_superseded(board.rows(pruned, now), board.rows(unpruned, now))
 
-  what_went_stays_superseded(early, typed, late, unpruned, pruned)
-  newest_full_survives(pruned, unpruned)
+  what_went_stays_below_last_full(early, typed, late, unpruned, pruned)
+  last_full_survives(pruned, unpruned)
 
   // No other row is lost, and none is made up.
-  board.superseded_parts_are_ignored(unpruned, pruned, now)
-  board.superseded_parts_are_ignored(pruned, unpruned, now)
+  board.parts_below_last_full_are_ignored(unpruned, pruned, now)
+  board.parts_below_last_full_are_ignored(pruned, unpruned, now)
 }
 
 // No warning is lost or made up.
@@ -102,8 +104,8 @@ pub proof fn pruning_changes_no_warning(
     unlisted_runs(pruned, after).has(it) == unlisted_runs(unpruned, before).has(it)
   }
 
-  what_went_stays_superseded(early, typed, late, unpruned, pruned)
-  newest_full_survives(pruned, unpruned)
+  what_went_stays_below_last_full(early, typed, late, unpruned, pruned)
+  last_full_survives(pruned, unpruned)
   assembly.judged_alike_from_last_full(unpruned, pruned)
 }
 

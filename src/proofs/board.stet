@@ -23,8 +23,8 @@ spec fn are_own_mentions(mentions: [Mention], run: Str, parts: [Part]) -> Bool {
 }
 
 spec fn is_cutoff(cutoff: Sequence, mentions: [Mention], arrivals: Arrivals) -> Bool {
-  cutoff >= arrivals.cutoff
-    and (cutoff == arrivals.cutoff or any mention in mentions {
+  not arrivals.is_below_last_full(cutoff)
+    and (cutoff == 0 or arrivals.last_full == some(cutoff) or any mention in mentions {
       arrivals.is_complete(mention.bulletin) and mention.bulletin.sequence == cutoff
     })
     and every mention in mentions {
@@ -119,7 +119,7 @@ proof fn judged_by_own_mentions(
   }
 
   require every sequence: Sequence {
-    (sequence < arrivals.cutoff) == newer_full_arrived_whole(parts, sequence)
+    arrivals.is_below_last_full(sequence) == newer_full_arrived_whole(parts, sequence)
   }
 
   require is_cutoff(cutoff, mentions, arrivals)

@@ -1,13 +1,13 @@
 part of pruning
 
 // All that `fewer` lacks is below a complete full bulletin.
-spec fn lacks_only_superseded(fewer: [Part], parts: [Part]) -> Bool {
+spec fn lacks_only_below_last_full(fewer: [Part], parts: [Part]) -> Bool {
   (every it in fewer { parts.has(it) }) and every it in parts {
     fewer.has(it) or newer_full_arrived_whole(parts, it.header.sequence)
   }
 }
 
-proof fn what_went_stays_superseded(
+proof fn what_went_stays_below_last_full(
   early: [Part],
   typed: Moment,
   late: [Part],
@@ -16,7 +16,7 @@ proof fn what_went_stays_superseded(
 ) {
   require is_joined(unpruned, early, late), is_joined(pruned, kept_parts(early, typed), late)
   require full_ones_stay_whole(early, unpruned)
-  claim lacks_only_superseded(pruned, unpruned)
+  claim lacks_only_below_last_full(pruned, unpruned)
 }
 
 proof fn one_full_is_newest(parts: [Part], floor: Sequence) {
@@ -33,9 +33,9 @@ proof fn one_full_is_newest(parts: [Part], floor: Sequence) {
   if floor < Int.max_value() { one_full_is_newest(parts, floor + 1) }
 }
 
-// The newest complete full bulletin has lost nothing, so it supersedes as much as before.
-proof fn newest_full_survives(fewer: [Part], parts: [Part]) {
-  require lacks_only_superseded(fewer, parts)
+// The last complete full bulletin has lost nothing, so the same numbers are below it.
+proof fn last_full_survives(fewer: [Part], parts: [Part]) {
+  require lacks_only_below_last_full(fewer, parts)
   claim agree_from_last_full(fewer, parts)
 
   prove every bulletin: Header {
