@@ -1,9 +1,11 @@
 // Gathers the parts of each bulletin, to tell which bulletins have arrived whole.
+part misspelling
+
 import ./rules {
-  arrived_partly, arrived_whole, has_part, is_last_full, is_missing, is_shared,
-  newer_full_arrived_whole, parts_agree,
+  arrived_partly, arrived_whole, has_part, is_last_full, is_missing, is_shared, is_unlisted,
+  is_whole_full, names, newer_full_arrived_whole, parts_agree,
 }
-import ./runs { Entry }
+import ./runs { Entry, RunName }
 import ./wire { Header, Part, Positive, Sequence }
 
 proof fn judged_by_own_parts(parts: [Part], bulletin: Header, own: [Part]) {
@@ -152,15 +154,27 @@ fn missing_numbers(parts: [Part]) -> Set<Sequence> {
   missing
 }
 
-// What has arrived of every bulletin.
+// What has arrived of every bulletin. It keeps the parts that it was made from, so a function that
+// takes one needs no promise that the two belong together.
 pub type Arrivals {
+  pub readonly parts: [Part],
   complete: Set<Header>,
   incomplete: Map<Header, Assembly>,
-  missing: Set<Sequence>,
 
   // The highest number of a complete full bulletin, expired or not.
   pub readonly last_full: Sequence?,
 }
+  claim every bulletin: Header { @complete.has(bulletin) == arrived_whole(@parts, bulletin) }
+  claim every bulletin: Header {
+    @incomplete.has(bulletin) == arrived_partly(@parts, bulletin)
+  }
+  claim every bulletin, arrived in @incomplete { arrived.matches(@parts, bulletin) }
+  claim every sequence: Sequence {
+    (@last_full == some(sequence)) == is_last_full(@parts, sequence)
+  }
+  claim every sequence: Sequence {
+    (@last_full is some(last) and sequence < last) == newer_full_arrived_whole(@parts, sequence)
+  }
 
 // The assembly holds just what has arrived of this bulletin.
 spec fn Assembly.matches(self, parts: [Part], bulletin: Header) -> Bool {
@@ -172,24 +186,7 @@ spec fn Assembly.matches(self, parts: [Part], bulletin: Header) -> Bool {
 }
 
 pub fn Arrivals.of(parts: [Part]) -> Arrivals {
-  claim every bulletin: Header {
-    result.is_complete(bulletin) == arrived_whole(parts, bulletin)
-  }
-
-  claim every sequence: Sequence {
-    (result.last_full == some(sequence)) == is_last_full(parts, sequence)
-  }
-
-  claim every sequence: Sequence {
-    result.is_below_last_full(sequence) == newer_full_arrived_whole(parts, sequence)
-  }
-
-  claim every bulletin: Header {
-    result.incomplete.has(bulletin) == arrived_partly(parts, bulletin)
-  }
-
-  claim every bulletin, arrived in result.incomplete { arrived.matches(parts, bulletin) }
-  claim every sequence: Sequence { result.missing.has(sequence) == is_missing(parts, sequence) }
+  claim identical(result.parts, parts)
 
   var complete = Set<Header>(), incomplete = Map<Header, Assembly>()
   groups = parts.group_by(received => received.header)
@@ -227,7 +224,7 @@ pub fn Arrivals.of(parts: [Part]) -> Arrivals {
   prove last_full is not some(last)
     or any bulletin in complete { bulletin.kind == :full and bulletin.sequence == last }
 
-  Arrivals { complete, incomplete, missing: missing_numbers(parts), last_full }
+  Arrivals { parts, complete, incomplete, last_full }
 }
 
 pub fn Arrivals.is_complete(self, bulletin: Header) -> Bool { @complete.has(bulletin) }
@@ -274,36 +271,32 @@ pub fn Arrivals.awaited(self) -> List<(Header, Assembly)> {
 // Returns the missing numbers, from the last full bulletin up.
 pub fn Arrivals.holes(self) -> List<Sequence> {
   claim every sequence: Sequence {
-    result.has(sequence) == (@missing.has(sequence) and not @is_below_last_full(sequence))
+    result.has(sequence) == (is_missing(@parts, sequence) and not @is_below_last_full(sequence))
   }
 
   claim every at in 1..result.size { result[at - 1] < result[at] }
 
-  @missing.keys().filter(sequence => not @is_below_last_full(sequence)).sorted()
+  missing_numbers(@parts).keys().filter(sequence => not @is_below_last_full(sequence)).sorted()
 }
 
 // Returns the numbers that more than one bulletin carries, from the last full bulletin up.
-pub fn shared_numbers(parts: [Part], arrivals: Arrivals) -> List<Sequence> {
-  proved require every sequence: Sequence {
-    arrivals.is_below_last_full(sequence) == newer_full_arrived_whole(parts, sequence)
-  }
-
+pub fn Arrivals.shared_numbers(self) -> List<Sequence> {
   claim every sequence: Sequence {
     result.has(sequence)
-      == (is_shared(parts, sequence) and not newer_full_arrived_whole(parts, sequence))
+      == (is_shared(@parts, sequence) and not newer_full_arrived_whole(@parts, sequence))
   }
 
   claim every at in 1..result.size { result[at - 1] < result[at] }
 
   var first_seen = Map<Sequence, Header>(), numbers = Set<Sequence>()
-  for at, Part { header, .. } in parts {
-    invariant every it in parts[..at] { first_seen.has(it.header.sequence) }
+  for at, Part { header, .. } in @parts {
+    invariant every it in @parts[..at] { first_seen.has(it.header.sequence) }
     invariant every sequence, first in first_seen {
-      first.sequence == sequence and any it in parts { it.header == first }
+      first.sequence == sequence and any it in @parts { it.header == first }
     }
 
     invariant every sequence: Sequence {
-      numbers.has(sequence) == any it in parts[..at] {
+      numbers.has(sequence) == any it in @parts[..at] {
         it.header.sequence == sequence and first_seen.get(sequence) != some(it.header)
       }
     }
@@ -311,7 +304,7 @@ pub fn shared_numbers(parts: [Part], arrivals: Arrivals) -> List<Sequence> {
     if first_seen.get_or_insert(header.sequence, header) != header { numbers.add(header.sequence) }
   }
 
-  numbers.keys().filter(sequence => not arrivals.is_below_last_full(sequence)).sorted()
+  numbers.keys().filter(sequence => not @is_below_last_full(sequence)).sorted()
 }
 
 // The receiver is told of every missing number, unless a higher full bulletin is complete, and of

@@ -61,8 +61,9 @@ pub fn rows(parts: [Part], now: Moment) -> List<Row> {
     }
 
     cutoff = cutoff_for(mentions, arrivals)
-    proof judged_by_own_mentions(parts, run, mentions, arrivals, cutoff, now)
+    proof judged_by_own_mentions(run, mentions, arrivals, cutoff, now)
     var row = decide(mentions, arrivals, cutoff, now)
+    prove has_right_status(row, parts, now)
     if row.status == :open {
       silent = newest_silent(awaited, mentions)
       row.ending = ending_for(row.bulletin.sequence, silent, last_hole)

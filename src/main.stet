@@ -8,7 +8,6 @@ import ./board
 import ./encoder
 import ./inbox { Inbox }
 import ./listing
-import ./misspelling
 import ./pruning
 import ./report
 import ./wire { Part }
@@ -109,11 +108,11 @@ fn show_status(input: Path?, options: StatusOptions) -> u8 {
     Log.line("piste: {system.unquoted_line(report.missing_warning(sequence))}")
   }
 
-  for sequence in assembly.shared_numbers(received.parts, arrivals) {
+  for sequence in arrivals.shared_numbers() {
     Log.line("piste: {system.unquoted_line(report.shared_warning(sequence))}")
   }
 
-  for unlisted in misspelling.unlisted_runs(received.parts, arrivals) {
+  for unlisted in arrivals.unlisted_runs() {
     Log.line("piste: {system.unquoted_line(report.unlisted_warning(unlisted))}")
   }
 

@@ -1,33 +1,23 @@
 // Finds the names in updates that the last full bulletin lacks, since they may be misspelled.
-import ./assembly { Arrivals }
-import ./rules { arrived_whole, is_last_full, is_unlisted, is_whole_full, names }
-import ./runs { RunName }
-import ./wire { Header, Part, Sequence }
+part of assembly
 
 // A run that an update names, and that the full bulletin with this number doesn't list.
 pub data Unlisted { run: RunName, sequence: Sequence }
 
 // Returns each such run once, in order of name.
-pub fn unlisted_runs(parts: [Part], arrivals: Arrivals) -> List<Unlisted> {
-  proved require every bulletin: Header {
-    arrivals.is_complete(bulletin) == arrived_whole(parts, bulletin)
-  }
-
-  proved require every sequence: Sequence {
-    (arrivals.last_full == some(sequence)) == is_last_full(parts, sequence)
-  }
-
+pub fn Arrivals.unlisted_runs(self) -> List<Unlisted> {
   claim every it: Unlisted {
-    result.has(it) == (is_last_full(parts, it.sequence) and is_unlisted(parts, it.run, it.sequence))
+    result.has(it)
+      == (is_last_full(@parts, it.sequence) and is_unlisted(@parts, it.run, it.sequence))
   }
 
   claim every at in 1..result.size { result[at - 1].run < result[at].run }
 
-  sequence = arrivals.last_full else return []
+  sequence = @last_full else return []
   var unlisted = Set<RunName>()
-  for at, Part { header, entries, .. } in parts {
+  for at, Part { header, entries, .. } in @parts {
     invariant every run: RunName {
-      unlisted.has(run) == any update in parts[..at] {
+      unlisted.has(run) == any update in @parts[..at] {
         update.header.kind == :update and update.header.sequence > sequence and names(update, run)
       }
     }
@@ -45,15 +35,15 @@ pub fn unlisted_runs(parts: [Part], arrivals: Arrivals) -> List<Unlisted> {
   }
 
   spec named = unlisted
-  for at, Part { header, entries, .. } in parts {
+  for at, Part { header, entries, .. } in @parts {
     invariant every run: RunName {
       unlisted.has(run)
-        == (named.has(run) and not any full in parts[..at] {
-          is_whole_full(parts, full.header, sequence) and names(full, run)
+        == (named.has(run) and not any full in @parts[..at] {
+          is_whole_full(@parts, full.header, sequence) and names(full, run)
         })
     }
 
-    if header.kind == :full and header.sequence == sequence and arrivals.is_complete(header) {
+    if header.kind == :full and header.sequence == sequence and @is_complete(header) {
       spec before = unlisted
       for done, entry in entries {
         invariant every run: RunName {
@@ -65,5 +55,6 @@ pub fn unlisted_runs(parts: [Part], arrivals: Arrivals) -> List<Unlisted> {
     }
   }
 
+  prove every run: RunName { unlisted.has(run) == is_unlisted(@parts, run, sequence) }
   unlisted.into_list().sorted().map(run => Unlisted { run, sequence })
 }

@@ -1,9 +1,8 @@
 // Decides which parts stay in an inbox.
 part proofs/pruning
 
-import ./assembly { Arrivals, covers, shared_numbers }
+import ./assembly { Arrivals, Unlisted, covers }
 import ./board { are_among_unless_superseded, is_expired }
-import ./misspelling { Unlisted, unlisted_runs }
 import ./rules { agree_from_last_full, arrived_whole, newer_full_arrived_whole }
 import ./wire { Header, Part, Positive, Sequence }
 
@@ -97,11 +96,11 @@ pub proof fn pruning_changes_no_warning(
 
   claim every it: Sequence { after.holes().has(it) == before.holes().has(it) }
   claim every it: Sequence {
-    shared_numbers(pruned, after).has(it) == shared_numbers(unpruned, before).has(it)
+    after.shared_numbers().has(it) == before.shared_numbers().has(it)
   }
 
   claim every it: Unlisted {
-    unlisted_runs(pruned, after).has(it) == unlisted_runs(unpruned, before).has(it)
+    after.unlisted_runs().has(it) == before.unlisted_runs().has(it)
   }
 
   what_went_stays_below_last_full(early, typed, late, unpruned, pruned)

@@ -33,8 +33,8 @@ fn warnings(parts: [Part]) -> List<Text> {
   arrivals = Arrivals.of(parts)
   arrivals.awaited().map(((bulletin, arrived)) => report.incomplete_warning(bulletin, arrived))
     + arrivals.holes().map(report.missing_warning)
-    + shared_numbers(parts, arrivals).map(report.shared_warning)
-    + unlisted_runs(parts, arrivals).map(report.unlisted_warning)
+    + arrivals.shared_numbers().map(report.shared_warning)
+    + arrivals.unlisted_runs().map(report.unlisted_warning)
 }
 
 test "pruning changes no warning and only superseded rows, whatever arrives later" (seed: u64) {

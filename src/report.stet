@@ -1,8 +1,7 @@
 // Words the board, and the warnings that go with it.
 import unicode
-import ./assembly { Assembly, Gap }
+import ./assembly { Assembly, Gap, Unlisted }
 import ./board { Ending, Row }
-import ./misspelling { Unlisted }
 import ./wire { Header, Kind, Sequence }
 
 fn title(kind: Kind, sequence: Sequence) -> Text {

@@ -107,23 +107,17 @@ spec fn is_newest_silent(
 
 // One run's mentions are enough to apply the rules to it.
 proof fn judged_by_own_mentions(
-  parts: [Part],
   run: Str,
   mentions: [Mention],
   arrivals: Arrivals,
   cutoff: Sequence,
   now: Moment,
 ) {
-  require every bulletin: Header {
-    arrivals.is_complete(bulletin) == arrived_whole(parts, bulletin)
-  }
-
-  require every sequence: Sequence {
-    arrivals.is_below_last_full(sequence) == newer_full_arrived_whole(parts, sequence)
-  }
+  spec parts = arrivals.parts
 
   require is_cutoff(cutoff, mentions, arrivals)
   require are_own_mentions(mentions, run, parts)
+
   claim every sequence: Sequence {
     (sequence < cutoff) == is_superseded_for(parts, sequence, run)
   }
