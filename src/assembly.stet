@@ -1,5 +1,5 @@
 // Gathers the parts of each bulletin, to tell which bulletins have arrived whole.
-part misspelling
+part warnings
 
 import ./rules {
   arrived_partly, arrived_whole, has_part, is_last_full, is_missing, is_shared, is_unlisted,
@@ -124,36 +124,6 @@ pub fn Assembly.gaps(self) -> List<Gap> {
   gaps
 }
 
-// Returns the numbers that were lost altogether. An update is numbered one above whatever was sent
-// last, so the number below it was used.
-fn missing_numbers(parts: [Part]) -> Set<Sequence> {
-  claim every sequence: Sequence { result.has(sequence) == is_missing(parts, sequence) }
-
-  var missing = Set<Sequence>()
-  for at, Part { header, .. } in parts {
-    invariant every sequence: Sequence {
-      missing.has(sequence) == any next in parts[..at] {
-        next.header.kind == :update and next.header.sequence == sequence + 1
-      }
-    }
-
-    if header.kind == :update and header.sequence > 0 { missing.add(header.sequence - 1) }
-  }
-
-  spec expected = missing
-  for at, Part { header, .. } in parts {
-    invariant every sequence: Sequence {
-      missing.has(sequence)
-        == (expected.has(sequence)
-          and every received in parts[..at] { received.header.sequence != sequence })
-    }
-
-    missing.swap_remove(header.sequence)
-  }
-
-  missing
-}
-
 // What has arrived of every bulletin. It keeps the parts that it was made from, so a function that
 // takes one needs no promise that the two belong together.
 pub type Arrivals {
@@ -231,110 +201,4 @@ pub fn Arrivals.is_complete(self, bulletin: Header) -> Bool { @complete.has(bull
 
 pub fn Arrivals.is_below_last_full(self, sequence: Sequence) -> Bool {
   @last_full is some(last) and sequence < last
-}
-
-// Under one number, the updates come before the full bulletins.
-pub spec fn is_in_order(a: Header, b: Header) -> Bool {
-  a.sequence < b.sequence or (a.sequence == b.sequence and (a.kind == :update or b.kind == :full))
-}
-
-// Returns the incomplete bulletins that still matter, oldest first. One that has expired is among
-// them, since a closure in its missing parts would hold back an older opening.
-pub fn Arrivals.awaited(self) -> List<(Header, Assembly)> {
-  claim every pair in result {
-    @incomplete.has(pair.0)
-      and identical(pair.1, @incomplete[pair.0])
-      and not @is_below_last_full(pair.0.sequence)
-  }
-
-  claim every header, _ in @incomplete {
-    @is_below_last_full(header.sequence) or any pair in result { pair.0 == header }
-  }
-
-  claim result.all_distinct(pair => pair.0)
-  claim every at in 1..result.size { is_in_order(result[at - 1].0, result[at].0) }
-
-  @incomplete
-    .filter((header, _) => not @is_below_last_full(header.sequence))
-    .into_list()
-    .sorted_by(
-      ((header, _)) => (
-        header.sequence,
-        header.kind == :full,
-        header.part_count,
-        header.expires,
-        header.tag,
-      )
-    )
-}
-
-// Returns the missing numbers, from the last full bulletin up.
-pub fn Arrivals.holes(self) -> List<Sequence> {
-  claim every sequence: Sequence {
-    result.has(sequence) == (is_missing(@parts, sequence) and not @is_below_last_full(sequence))
-  }
-
-  claim every at in 1..result.size { result[at - 1] < result[at] }
-
-  missing_numbers(@parts).keys().filter(sequence => not @is_below_last_full(sequence)).sorted()
-}
-
-// Returns the numbers that more than one bulletin carries, from the last full bulletin up.
-pub fn Arrivals.shared_numbers(self) -> List<Sequence> {
-  claim every sequence: Sequence {
-    result.has(sequence)
-      == (is_shared(@parts, sequence) and not newer_full_arrived_whole(@parts, sequence))
-  }
-
-  claim every at in 1..result.size { result[at - 1] < result[at] }
-
-  var first_seen = Map<Sequence, Header>(), numbers = Set<Sequence>()
-  for at, Part { header, .. } in @parts {
-    invariant every it in @parts[..at] { first_seen.has(it.header.sequence) }
-    invariant every sequence, first in first_seen {
-      first.sequence == sequence and any it in @parts { it.header == first }
-    }
-
-    invariant every sequence: Sequence {
-      numbers.has(sequence) == any it in @parts[..at] {
-        it.header.sequence == sequence and first_seen.get(sequence) != some(it.header)
-      }
-    }
-
-    if first_seen.get_or_insert(header.sequence, header) != header { numbers.add(header.sequence) }
-  }
-
-  numbers.keys().filter(sequence => not @is_below_last_full(sequence)).sorted()
-}
-
-// The receiver is told of every missing number, unless a higher full bulletin is complete, and of
-// no other.
-pub proof fn right_holes_are_shown(parts: [Part]) {
-  claim every sequence: Sequence {
-    Arrivals.of(parts).holes().has(sequence)
-      == (is_missing(parts, sequence) and not newer_full_arrived_whole(parts, sequence))
-  }
-}
-
-// The receiver is told of every bulletin that has partly arrived, unless a higher full one is
-// complete, and of no other.
-pub proof fn right_bulletins_are_awaited(parts: [Part], bulletin: Header) {
-  claim (any pair in Arrivals.of(parts).awaited() { pair.0 == bulletin })
-    == (arrived_partly(parts, bulletin) and not newer_full_arrived_whole(parts, bulletin.sequence))
-}
-
-// The receiver asks for every part of those that's missing, and for none that has arrived.
-pub proof fn right_parts_are_asked_for(parts: [Part], number: Positive) {
-  claim every (bulletin, arrived) in Arrivals.of(parts).awaited() {
-    covers(arrived.gaps(), number)
-        == (number <= bulletin.part_count and not has_part(parts, bulletin, number))
-      and arrived.has_conflict == not parts_agree(parts, bulletin)
-  }
-}
-
-// No warning lacks a reason.
-pub proof fn awaited_for_a_reason(parts: [Part]) {
-  claim every (_, arrived) in Arrivals.of(parts).awaited() {
-    arrived.has_conflict or arrived.gaps().size > 0
-  }
 }

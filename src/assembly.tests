@@ -64,20 +64,20 @@ fn update_parts(sequence: Sequence, numbers: [Positive]) -> List<Part> {
 test "the number below an update is missing, once, and nothing below 0 is" {
   most = Int.max_value()
   expect Arrivals.of(update_parts(most, [2]) + update_parts(9, [1, 2]) + update_parts(1, [1]))
-      .holes()
+      .missing_numbers()
     == [0, 8, most - 1]
-  expect Arrivals.of(update_parts(0, [1])).holes() == []
-  expect Arrivals.of(numbered(header, [1])).holes() == []
+  expect Arrivals.of(update_parts(0, [1])).missing_numbers() == []
+  expect Arrivals.of(numbered(header, [1])).missing_numbers() == []
 }
 
 test "one part of either kind keeps its number from being missing" {
   below = numbered(Header { ..header, sequence: 0, kind: each(:full, :update) }, [2])
-  expect Arrivals.of(below + update_parts(1, [1, 2])).holes() == []
+  expect Arrivals.of(below + update_parts(1, [1, 2])).missing_numbers() == []
 }
 
 test "only a higher, complete, full bulletin makes good a missing number" {
-  expect Arrivals.of(update_parts(7, [1]) + numbered(header, [1, 2])).holes() == []
-  expect Arrivals.of(update_parts(7, [1]) + numbered(header, [1])).holes() == [6]
-  expect Arrivals.of(update_parts(7, [1]) + update_parts(8, [1, 2])).holes() == [6]
-  expect Arrivals.of(update_parts(9, [1]) + numbered(header, [1, 2])).holes() == [8]
+  expect Arrivals.of(update_parts(7, [1]) + numbered(header, [1, 2])).missing_numbers() == []
+  expect Arrivals.of(update_parts(7, [1]) + numbered(header, [1])).missing_numbers() == [6]
+  expect Arrivals.of(update_parts(7, [1]) + update_parts(8, [1, 2])).missing_numbers() == [6]
+  expect Arrivals.of(update_parts(9, [1]) + numbered(header, [1, 2])).missing_numbers() == [8]
 }

@@ -50,7 +50,7 @@ pub fn rows(parts: [Part], now: Moment) -> List<Row> {
 
   arrivals = Arrivals.of(parts)
   awaited = arrivals.awaited()
-  last_hole = arrivals.holes().max()
+  last_missing = arrivals.missing_numbers().max()
   var decided = List<Row>()
   groups = all_mentions(parts).group_by(mention => mention.run)
   for run, mentions in groups {
@@ -66,8 +66,8 @@ pub fn rows(parts: [Part], now: Moment) -> List<Row> {
     prove has_right_status(row, parts, now)
     if row.status == :open {
       silent = newest_silent(awaited, mentions)
-      row.ending = ending_for(row.bulletin.sequence, silent, last_hole)
-      proof ended_by_own_mentions(parts, row, mentions, awaited, silent, last_hole)
+      row.ending = ending_for(row.bulletin.sequence, silent, last_missing)
+      proof ended_by_own_mentions(parts, row, mentions, awaited, silent, last_missing)
     }
 
     decided.push(row)
@@ -178,9 +178,11 @@ fn newest_silent(awaited: [(Header, Assembly)], mentions: [Mention]) -> Header? 
 
 // Returns the ending for an open row that cites this number. Bulletins below it are still awaited
 // if it's an update's, but they can't close the run.
-fn ending_for(cited: Sequence, silent: Header?, last_hole: Sequence?) -> Ending? {
-  if last_hole is some(hole) and hole > cited and (silent is not some(it) or it.sequence < hole) {
-    return Ending { sequence: hole, lack: :missing }
+fn ending_for(cited: Sequence, silent: Header?, last_missing: Sequence?) -> Ending? {
+  if last_missing is some(missing)
+      and missing > cited
+      and (silent is not some(it) or it.sequence < missing) {
+    return Ending { sequence: missing, lack: :missing }
   }
 
   Header { sequence, kind, .. } = try silent

@@ -44,7 +44,7 @@ pub proof fn lost_bulletin_is_flagged(parts: [Part], lost: Sequence, now: Moment
   require every received in parts { received.header.sequence != lost }
   require any received in parts { received.header.sequence > lost }
 
-  // Full bulletins may skip numbers, so one that came next would show no hole.
+  // Full bulletins may skip numbers, so one that came next wouldn't show that any is missing.
   require every received in parts {
     received.header.sequence < lost or received.header.kind == :update
   }

@@ -104,7 +104,7 @@ fn show_status(input: Path?, options: StatusOptions) -> u8 {
     Log.line("piste: {system.unquoted_line(report.incomplete_warning(bulletin, arrived))}")
   }
 
-  for sequence in arrivals.holes() {
+  for sequence in arrivals.missing_numbers() {
     Log.line("piste: {system.unquoted_line(report.missing_warning(sequence))}")
   }
 

@@ -94,7 +94,10 @@ pub proof fn pruning_changes_no_warning(
     }
   }
 
-  claim every it: Sequence { after.holes().has(it) == before.holes().has(it) }
+  claim every it: Sequence {
+    after.missing_numbers().has(it) == before.missing_numbers().has(it)
+  }
+
   claim every it: Sequence {
     after.shared_numbers().has(it) == before.shared_numbers().has(it)
   }

@@ -32,7 +32,7 @@ fn rows_that_count(parts: [Part], now: Moment) -> List<board.Row> {
 fn warnings(parts: [Part]) -> List<Text> {
   arrivals = Arrivals.of(parts)
   arrivals.awaited().map(((bulletin, arrived)) => report.incomplete_warning(bulletin, arrived))
-    + arrivals.holes().map(report.missing_warning)
+    + arrivals.missing_numbers().map(report.missing_warning)
     + arrivals.shared_numbers().map(report.shared_warning)
     + arrivals.unlisted_runs().map(report.unlisted_warning)
 }

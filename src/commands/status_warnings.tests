@@ -57,7 +57,8 @@ test "any field of the header makes a second bulletin, but a repeat doesn't" wit
   })
 }
 
-test "each shared number is warned of once, lowest first, between holes and names" with scenarios {
+test "each shared number is warned of once, lowest first, between missing numbers and names"
+    with scenarios {
   with_tool(() => {
     input = line_of("PU1 10 1/1", 16, "-bowel")
       + line_of("PU1 10 1/1", 9, "-bowl")

@@ -141,7 +141,7 @@ proof fn ended_by_own_mentions(
   mentions: [Mention],
   awaited: [(Header, Assembly)],
   silent: Header?,
-  last_hole: Sequence?,
+  last_missing: Sequence?,
 ) {
   require arrived_whole(parts, row.bulletin),
     not newer_full_arrived_whole(parts, row.bulletin.sequence)
@@ -153,14 +153,14 @@ proof fn ended_by_own_mentions(
 
   require are_own_mentions(mentions, row.run, parts)
   require is_newest_silent(silent, awaited, mentions)
-  require last_hole is not some(hole) or rules.is_missing(parts, hole)
+  require last_missing is not some(missing) or rules.is_missing(parts, missing)
   require every sequence: Sequence {
     if rules.is_missing(parts, sequence) and not newer_full_arrived_whole(parts, sequence) {
-      last_hole is some(hole) and hole >= sequence
+      last_missing is some(missing) and missing >= sequence
     }
   }
 
-  require row.ending == ending_for(row.bulletin.sequence, silent, last_hole)
+  require row.ending == ending_for(row.bulletin.sequence, silent, last_missing)
   claim rules.is_highest_ending(parts, row.ending, row.run, row.bulletin.sequence)
 }
 
