@@ -3,7 +3,6 @@ must only panic explicitly
 import cli
 import io
 import system
-import ./assembly { Arrivals }
 import ./board
 import ./encoder
 import ./inbox { Inbox }
@@ -95,25 +94,8 @@ fn receive(input: Path?) -> Received {
 
 fn show_status(input: Path?, options: StatusOptions) -> u8 {
   received = receive(input)
-  if received.parts.is_empty() {
-    Log.line("piste: no valid parts, so no run's status is known")
-  }
-
-  arrivals = Arrivals.of(received.parts)
-  for (bulletin, arrived) in arrivals.awaited() {
-    Log.line("piste: {system.unquoted_line(report.incomplete_warning(bulletin, arrived))}")
-  }
-
-  for sequence in arrivals.missing_numbers() {
-    Log.line("piste: {system.unquoted_line(report.missing_warning(sequence))}")
-  }
-
-  for sequence in arrivals.shared_numbers() {
-    Log.line("piste: {system.unquoted_line(report.shared_warning(sequence))}")
-  }
-
-  for unlisted in arrivals.unlisted_runs() {
-    Log.line("piste: {system.unquoted_line(report.unlisted_warning(unlisted))}")
+  for warning in report.warnings(received.parts) {
+    Log.line("piste: {system.unquoted_line(warning)}")
   }
 
   exit_code = print(report.board_text(board.rows(received.parts, options.at)))

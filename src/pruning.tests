@@ -29,14 +29,6 @@ fn rows_that_count(parts: [Part], now: Moment) -> List<board.Row> {
   board.rows(parts, now).filter(row => row.status != :unknown(:superseded))
 }
 
-fn warnings(parts: [Part]) -> List<Text> {
-  arrivals = Arrivals.of(parts)
-  arrivals.awaited().map(((bulletin, arrived)) => report.incomplete_warning(bulletin, arrived))
-    + arrivals.missing_numbers().map(report.missing_warning)
-    + arrivals.shared_numbers().map(report.shared_warning)
-    + arrivals.unlisted_runs().map(report.unlisted_warning)
-}
-
 test "pruning changes no warning and only superseded rows, whatever arrives later" (seed: u64) {
   var rng = random.new(seed)
   for _ in 0..50 {
@@ -60,7 +52,7 @@ test "pruning changes no warning and only superseded rows, whatever arrives late
 
     kept = kept_parts(inbox, hour(rng.between(0, 3)))
     expect kept.is_empty() == inbox.is_empty()
-    expect warnings(kept + late) == warnings(inbox + late)
+    expect report.warnings(kept + late) == report.warnings(inbox + late)
     for n in 0..=3 {
       expect rows_that_count(kept + late, hour(n)) == rows_that_count(inbox + late, hour(n))
     }

@@ -1,24 +1,14 @@
 // Words the board, and the warnings that go with it.
 import unicode
-import ./assembly { Assembly, Gap, Unlisted }
+import ./assembly { Arrivals, Assembly, Gap, Unlisted }
 import ./board { Ending, Row }
-import ./wire { Header, Kind, Sequence }
+import ./wire { Header, Kind, Part, Sequence }
 
 fn title(kind: Kind, sequence: Sequence) -> Text {
   match kind {
     :full => "bulletin {sequence}"
     :update => "update {sequence}"
   }
-}
-
-pub fn missing_warning(sequence: Sequence) -> Text { "bulletin {sequence} is missing" }
-
-pub fn shared_warning(sequence: Sequence) -> Text {
-  "more than one bulletin is numbered {sequence}"
-}
-
-pub fn unlisted_warning(unlisted: Unlisted) -> Text {
-  "{unlisted.run} isn't in {title(:full, unlisted.sequence)}"
 }
 
 fn ending_text(ending: Ending) -> Text {
@@ -43,11 +33,22 @@ fn cells(row: Row) -> List<Text> {
 
 pub fn board_text(rows: [Row]) -> Text { unicode.format_table(rows.map(cells), []) }
 
+// Returns all of the warnings about these parts, in the order in which `status` gives them.
+pub fn warnings(parts: [Part]) -> List<Text> {
+  if parts.is_empty() { return ["no valid parts, so no run's status is known"] }
+
+  arrivals = Arrivals.of(parts)
+  arrivals.awaited().map(((bulletin, arrived)) => incomplete_warning(bulletin, arrived))
+    + arrivals.missing_numbers().map(missing_warning)
+    + arrivals.shared_numbers().map(shared_warning)
+    + arrivals.unlisted_runs().map(unlisted_warning)
+}
+
 fn gap_text(gap: Gap) -> Text {
   if gap.first == gap.last { "{gap.first}" } else { "{gap.first}-{gap.last}" }
 }
 
-pub fn incomplete_warning(bulletin: Header, arrived: Assembly) -> Text {
+fn incomplete_warning(bulletin: Header, arrived: Assembly) -> Text {
   var reasons = List<Text>()
   gaps = arrived.gaps()
   if not gaps.is_empty() {
@@ -56,4 +57,12 @@ pub fn incomplete_warning(bulletin: Header, arrived: Assembly) -> Text {
 
   if arrived.has_conflict { reasons.push("two versions of one part differ") }
   "{title(bulletin.kind, bulletin.sequence)} is incomplete: {reasons.join(", and ")}"
+}
+
+fn missing_warning(sequence: Sequence) -> Text { "bulletin {sequence} is missing" }
+
+fn shared_warning(sequence: Sequence) -> Text { "more than one bulletin is numbered {sequence}" }
+
+fn unlisted_warning(unlisted: Unlisted) -> Text {
+  "{unlisted.run} isn't in {title(:full, unlisted.sequence)}"
 }

@@ -1,6 +1,5 @@
-import ./assembly { Arrivals }
 import ./runs { Entry }
-import ./wire { Part, Positive }
+import ./wire { Positive }
 
 // Reads a list such as "1, 3-5" as the patrol would.
 fn numbers_in(list: Str) -> List<Int> {
