@@ -147,7 +147,7 @@ pub type Arrivals {
   }
 
 // The assembly holds just what has arrived of this bulletin.
-spec fn Assembly.matches(self, parts: [Part], bulletin: Header) -> Bool {
+pub spec fn Assembly.matches(self, parts: [Part], bulletin: Header) -> Bool {
   @part_count == bulletin.part_count
     and @has_conflict == not parts_agree(parts, bulletin)
     and every number: Positive {

@@ -109,6 +109,10 @@ pub proof fn pruning_changes_no_warning(
   what_went_stays_below_last_full(early, typed, late, unpruned, pruned)
   last_full_survives(pruned, unpruned)
   assembly.judged_alike_from_last_full(unpruned, pruned)
+
+  // An awaited bulletin has lost no part, so both inboxes are judged by the unpruned parts.
+  prove every (bulletin, arrived) in before.awaited() { arrived.matches(unpruned, bulletin) }
+  prove every (bulletin, arrived) in after.awaited() { arrived.matches(unpruned, bulletin) }
 }
 
 // No time empties an inbox.
