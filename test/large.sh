@@ -33,7 +33,7 @@ cat closures older | status > board 2> err
 [ "$(grep -c ' update 2 expires ' board)" -eq 100000 ]
 [ ! -s err ]
 
-# If it's lost, the next update shows the hole on every older open row.
+# If it's lost, the next update shows that it's missing, on every older open row.
 echo 'open Run 4' | update 3 | cat older - | status > board 2> err
 [ "$(count open) $(count closed)" = "150001 49999" ]
 [ "$(grep -c ', but bulletin 2 is missing$' board)" -eq 150000 ]
